@@ -12,3 +12,7 @@
 4. A stratum with one sampled cluster is refused, unless I chose how to handle it.
 5. I get finite numbers, and an interval that holds its estimate, or else a reason why not. No bad record is skipped silently.
 6. An estimate from a handful of records or clusters, or with an error bar of no width, is never called reliable.
+
+## Other rules
+- Labels are compared exactly, so "North" and "north " are two strata.
+- A sample in which no stratum has two clusters has no degrees of freedom, and is refused whatever the user chose.

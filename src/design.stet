@@ -1,0 +1,139 @@
+// Which clusters were sampled, and from which strata.
+
+import ./problem { Problem }
+
+// A cluster's label only has to be unique in its stratum, since many surveys number the clusters
+// of each stratum from 1.
+pub data Cluster { stratum: Text, label: Text }
+
+// What to do about a stratum with one sampled cluster, which has no other to be compared with.
+pub type SingleCluster =
+  | refuse
+  // The cluster was sure to be chosen, so it adds no variance.
+  | certainty
+  // Compare it with the average cluster of the whole sample, which tends to overstate the error.
+  | center
+  // Suppose that its stratum adds as much variance as the others do on average.
+  | average
+
+pub type Design {
+  // A cluster's position in this set is its number.
+  pub readonly clusters: Set<Cluster>,
+  // The numbers of each stratum's clusters.
+  pub readonly strata: Map<Text, List<Int>>,
+  pub readonly single_cluster: SingleCluster,
+}
+  claim @clusters.size > @strata.size
+
+// `sampled` has the cluster of each record, in any order.
+pub fn Design.new(sampled: [Cluster], single_cluster: SingleCluster) -> Design fails Problem {
+  // The design has just the clusters and strata that the records name.
+  claim if succeeds {
+    every cluster: Cluster { result.clusters.has(cluster) == sampled.has(cluster) }
+  }
+
+  claim if succeeds {
+    every cluster in sampled { result.strata.has(cluster.stratum) }
+  }
+
+  claim if succeeds {
+    every stratum, _ in result.strata {
+      any cluster in sampled { cluster.stratum == stratum }
+    }
+  }
+
+  // A cluster that's alone in its stratum gets in by the user's choice, and in no other way.
+  claim if succeeds and single_cluster == :refuse {
+    every cluster in sampled { has_partner(sampled, cluster) }
+  }
+
+  claim if fails and any cluster in sampled { has_partner(sampled, cluster) } {
+    single_cluster == :refuse and any cluster in sampled { not has_partner(sampled, cluster) }
+  }
+
+  clusters = Set.of(sampled)
+  distinct = clusters.keys()
+  strata = numbers_by_stratum(distinct)
+  prove every cluster in sampled {
+    strata.has(cluster.stratum)
+      and has_partner(sampled, cluster) == (strata[cluster.stratum].size > 1)
+  } by {
+    partners_share_a_list(sampled, distinct, strata, cluster)
+  }
+
+  if single_cluster == :refuse {
+    for stratum, numbers in strata {
+      if numbers.size == 1 { fail :single_cluster(stratum) }
+    }
+  }
+
+  if clusters.size <= strata.size { fail :no_degrees_of_freedom }
+  Design { clusters, strata, single_cluster }
+}
+
+pub fn Design.degrees_of_freedom(self) -> Int {
+  claim result == @clusters.size - @strata.size and result >= 1
+
+  @clusters.size - @strata.size
+}
+
+fn numbers_by_stratum(clusters: [Cluster]) -> Map<Text, List<Int>> {
+  claim are_grouped(clusters, clusters.size, result)
+  claim every _, numbers in result { result.size + numbers.size - 1 <= clusters.size }
+
+  var strata = Map<Text, List<Int>>()
+  for number, cluster in clusters {
+    invariant are_grouped(clusters, number, strata)
+    invariant strata.size <= number
+    invariant every _, numbers in strata { strata.size + numbers.size - 1 <= number }
+
+    strata.get_or_insert(cluster.stratum, []).push(number)
+  }
+
+  strata
+}
+
+// Each of the first `count` clusters is listed once, under its own stratum, and nothing else is.
+spec fn are_grouped(clusters: [Cluster], count: Int, strata: Map<Text, List<Int>>) -> Bool {
+  every number in 0..count {
+    strata.get(clusters[number].stratum) is some(numbers) and numbers.has(number)
+  }
+    and every stratum, numbers in strata {
+      numbers.size > 0
+        and every number in numbers { 0 <= number < count and clusters[number].stratum == stratum }
+        and every i in 1..numbers.size { numbers[i - 1] < numbers[i] }
+    }
+}
+
+spec fn has_partner(sampled: [Cluster], cluster: Cluster) -> Bool {
+  any other in sampled {
+    other.stratum == cluster.stratum and other.label != cluster.label
+  }
+}
+
+proof fn partners_share_a_list(
+  sampled: [Cluster],
+  distinct: [Cluster],
+  strata: Map<Text, List<Int>>,
+  cluster: Cluster,
+) {
+  require sampled.has(cluster), distinct.all_distinct(other => other)
+  require every other: Cluster { distinct.has(other) == sampled.has(other) }
+  require are_grouped(distinct, distinct.size, strata)
+
+  claim strata.has(cluster.stratum)
+  claim has_partner(sampled, cluster) == (strata[cluster.stratum].size > 1)
+
+  prove distinct.has(cluster)
+  prove strata.has(cluster.stratum)
+
+  numbers = strata[cluster.stratum]
+  if numbers.size > 1 {
+    prove distinct[numbers[0]] != distinct[numbers[1]]
+    prove sampled.has(distinct[numbers[0]]) and sampled.has(distinct[numbers[1]])
+  } else {
+    prove every other in distinct {
+      if other.stratum == cluster.stratum { other == distinct[numbers[0]] }
+    }
+  }
+}
