@@ -1,0 +1,65 @@
+// Critical values of Student's t distribution.
+
+// Above this many degrees of freedom, a series is more accurate than the incomplete beta function.
+const series_threshold = 2000
+
+// Returns the t for which this share of the distribution lies between -t and t.
+pub fn critical_value(confidence: F64, degrees_of_freedom: Int) -> F64 {
+  require 0.0 < confidence < 1.0, degrees_of_freedom >= 1
+
+  tails = 1.0 - confidence
+  degrees = F64(degrees_of_freedom)
+  if degrees_of_freedom <= series_threshold { return solve(t => tail_area(t, degrees), tails) }
+  from_normal(solve(z => (z / F64(2).sqrt()).erfc(), tails), degrees)
+}
+
+// Returns the least x at which the falling function `area` is down to `target`. It bisects the
+// floats' bit patterns, which gives full precision at any magnitude in at most 63 steps.
+fn solve(area: fn(F64) -> F64, target: F64) -> F64 {
+  // The largest critical value is 6e15, for one degree of freedom and the last float below 1.
+  upper_bound = 1e17
+  var low: u64 = 0, high = upper_bound.bits()
+  while low < high {
+    middle = low + (high - low) / 2
+    if area(F64.from_bits(middle)) > target { low = middle + 1 } else { high = middle }
+  }
+
+  F64.from_bits(low)
+}
+
+// Turns the normal distribution's critical value into t's (Abramowitz and Stegun, 26.7.5).
+fn from_normal(z: F64, degrees: F64) -> F64 {
+  square = z * z
+  g1 = (square + 1.0) / 4.0
+  g2 = ((5.0 * square + 16.0) * square + 3.0) / 96.0
+  g3 = (((3.0 * square + 19.0) * square + 17.0) * square - 15.0) / 384.0
+  g4 = ((((79.0 * square + 776.0) * square + 1482.0) * square - 1920.0) * square - 945.0) / 92160.0
+  z * (1.0 + (g1 + (g2 + (g3 + g4 / degrees) / degrees) / degrees) / degrees)
+}
+
+// Returns the share of the distribution that lies beyond -t and t.
+fn tail_area(t: F64, degrees: F64) -> F64 {
+  a = degrees / 2.0
+  x = degrees / (degrees + t * t)
+  if x < (a + 1.0) / (a + 2.5) { return incomplete_beta(x, a, 0.5) }
+  1.0 - incomplete_beta(t * t / (degrees + t * t), 0.5, a)
+}
+
+// The regularized incomplete beta function, by Lentz's method for its continued fraction
+// (Abramowitz and Stegun, 26.5.8). That converges quickly when x < (a + 1) / (a + b + 2).
+fn incomplete_beta(x: F64, a: F64, b: F64) -> F64 {
+  ln_beta = a.ln_gamma() + b.ln_gamma() - (a + b).ln_gamma()
+  factor = (a * x.ln() + b * (-x).log1p() - ln_beta).exp() / a
+  var fraction = 1.0, c = 1.0, d = 0.0
+  for step in 1..1000 {
+    m = F64(step / 2)
+    numerator = if step % 2 == 0 { m * (b - m) } else { -(a + m) * (a + b + m) }
+    term = numerator * x / ((a + F64(step - 1)) * (a + F64(step)))
+    c = 1.0 + term / c
+    d = 1.0 / (1.0 + term * d)
+    fraction *= c * d
+    if (c * d).is_near(1.0, 1e-15) { return factor / fraction }
+  }
+
+  panic("the continued fraction converges in far fewer steps")
+}
