@@ -16,3 +16,5 @@
 ## Other rules
 - Labels are compared exactly, so "North" and "north " are two strata.
 - A sample in which no stratum has two clusters has no degrees of freedom, and is refused whatever the user chose.
+- A record with a weight of 0 keeps its cluster in the design, but isn't a member of any estimate, and its values are never read.
+- A standard error that rounding could account for (about 1e-15 of the weighted values' magnitude) is reported as 0.

@@ -1,11 +1,21 @@
 // Why a sample or an estimate was refused. A `row` is an index into the list that the user gave.
-pub type Problem = single_cluster(stratum: Text) | no_degrees_of_freedom
+pub type Problem =
+  | bad_weight(row: Int)
+  | single_cluster(stratum: Text)
+  | no_degrees_of_freedom
+  | bad_confidence
+  | bad_value(row: Int)
+  | overflow
 
 pub Problem is Shown {
   fn text(self) -> Text {
     match self {
+      :bad_weight(row) => "the weight at index {row} is negative or isn't finite"
       :single_cluster(stratum) => "stratum \"{stratum}\" has one sampled cluster, so set single_cluster to say how to handle it"
       :no_degrees_of_freedom => "no stratum has two sampled clusters to compare"
+      :bad_confidence => "a confidence level has to be above 0 and below 1"
+      :bad_value(row) => "the value at index {row} is missing or isn't finite"
+      :overflow => "the numbers are too large to calculate with"
     }
   }
 }

@@ -1,0 +1,52 @@
+// Turns the members of a sample into a statistic and its standard error.
+
+import ./design { Design }
+import ./sums { Sum, norm, sum_of }
+import ./variance
+
+// One member's answer. `cluster` is its cluster's number in the design.
+pub data Observation { cluster: Int, weight: F64, value: F64 }
+
+pub data Statistic { value: F64, standard_error: F64 }
+
+pub fn total(design: Design, observations: [Observation]) -> Statistic {
+  deviations = residual_deviations(design, observations, one => one.value)
+  Statistic {
+    value: weighted_sum(observations, one => one.value),
+    standard_error: variance.standard_error(design, deviations),
+  }
+}
+
+// Returns each cluster's deviation, or zeros if rounding could account for them all. Otherwise
+// answers that are all the same would seem to have a tiny standard error, and not none.
+fn residual_deviations(
+  design: Design,
+  observations: [Observation],
+  residual: fn(Observation) -> F64,
+) -> List<F64> {
+  claim result.size == design.clusters.size
+
+  deviations = variance.deviations(design, cluster_totals(design, observations, residual))
+  rounding = weighted_sum(observations, one => 4.0 * F64.epsilon() * one.value.abs())
+  if norm(deviations) <= rounding { List.filled(deviations.size, 0.0) } else { deviations }
+}
+
+fn cluster_totals(
+  design: Design,
+  observations: [Observation],
+  term: fn(Observation) -> F64,
+) -> List<F64> {
+  // A cluster that has no members is kept, with a total of 0.
+  claim result.size == design.clusters.size
+  claim every cluster, sum in result {
+    sum == 0.0 or observations.any(one => one.cluster == cluster)
+  }
+
+  var totals = List.filled(design.clusters.size, Sum.new())
+  for one in observations { totals[one.cluster].add(one.weight * term(one)) }
+  totals.map(sum => sum.value())
+}
+
+fn weighted_sum(observations: [Observation], term: fn(Observation) -> F64) -> F64 {
+  sum_of(observations, one => one.weight * term(one))
+}

@@ -1,0 +1,39 @@
+// Sums that lose less than a plain loop does.
+
+// A running sum that carries its rounding error along (Neumaier's method). It's small enough to
+// keep one for each cluster, which math.ExactSum isn't.
+pub type Sum { rounded: F64, lost: F64 }
+
+pub fn Sum.new() -> Sum { Sum { rounded: 0.0, lost: 0.0 } }
+
+pub fn Sum.add(edit self, term: F64) {
+  next = @rounded + term
+  @lost += if @rounded.abs() >= term.abs() {
+    @rounded - next + term
+  } else {
+    term - next + @rounded
+  }
+
+  @rounded = next
+}
+
+pub fn Sum.value(self) -> F64 { @rounded + @lost }
+
+pub fn sum_of<T: Any>(items: [T], term: fn(T) -> F64) -> F64 {
+  var sum = Sum.new()
+  for item in items { sum.add(term(item)) }
+  sum.value()
+}
+
+// Returns the square root of the sum of squares, even if the squares are too large or too small
+// for a float.
+pub fn norm(terms: [F64]) -> F64 {
+  scale = sum_of(terms, term => term.abs())
+  if scale == 0.0 { return 0.0 }
+  scale * sum_of(terms, term => (term / scale).powi(2)).sqrt()
+}
+
+expect sum_of([1e100, 1.0, -1e100], term => term) == 1.0
+expect norm([3e200, -4e200]).is_near(5e200, 1e186)
+expect norm([3e-200, 4e-200]).is_near(5e-200, 1e-214)
+expect norm([0.0, F64.nan()]).is_nan()

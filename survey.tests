@@ -1,0 +1,98 @@
+data Home { region: Text, village: Text, weight: F64, goats: F64, people: F64 }
+
+fn home(place: Str, weight: F64, goats: F64, people: F64 = 1.0) -> Home {
+  Home { region: place[..1], village: place[1..], weight, goats, people }
+}
+
+fn sample_of(homes: [Home], single_cluster: SingleCluster = :refuse) -> Sample<Home> {
+  Sample<Home>.new(
+    homes,
+    row => Draw { stratum: row.region, cluster: row.village, weight: row.weight },
+    single_cluster,
+  )
+}
+
+// Small enough to work by hand. These are the villages' weighted totals:
+//
+//             a1  a2 | b1  b2  b3 | all
+//     homes    4   2 |  1   1   2 |  10
+//     goats    8  10 |  2   4   6 |  30
+//     people  10   6 |  1   1   2 |  20
+fn villages() -> List<Home> {
+  [
+    home("a1", 2.0, 1.0, 2.0),
+    home("b1", 1.0, 2.0),
+    home("a2", 2.0, 5.0, 3.0),
+    home("b2", 1.0, 4.0),
+    home("a1", 2.0, 3.0, 3.0),
+    home("b3", 2.0, 3.0),
+  ]
+}
+
+fn matches(found: Estimate, value: F64, variance: F64) -> Bool {
+  found.value.is_near(value, 1e-12) and found.standard_error.is_near(variance.sqrt(), 1e-12)
+}
+
+test "a total's variance is the sum of its strata's" {
+  goats = sample_of(villages()).total(row => row.goats)
+  expect matches(goats, 30.0, 2.0 * (1.0 + 1.0) + 1.5 * (4.0 + 0.0 + 4.0))
+}
+
+test "an interval uses t, with the clusters minus the strata as its degrees of freedom" {
+  sample = sample_of(villages())
+  goats = sample.total(row => row.goats)
+  expect goats.degrees_of_freedom == 3
+  expect goats.low.is_near(30.0 - 3.182446 * 4.0, 1e-5)
+  expect goats.high.is_near(30.0 + 3.182446 * 4.0, 1e-5)
+  expect sample.total(row => row.goats, confidence: 0.9).high.is_near(30.0 + 2.353363 * 4.0, 1e-5)
+}
+
+test "a stratum with one cluster is refused by default" {
+  homes = villages() + [home("c1", 1.0, 12.0)]
+  expect Sample<Home>.new(homes, row => Draw {
+    stratum: row.region,
+    cluster: row.village,
+    weight: 1.0,
+  }) fails :single_cluster("c")
+}
+
+test "a stratum with one cluster adds the variance that the user chose" {
+  (choice, added) =
+    each((SingleCluster.certainty, 0.0), (:center, 5.0 * 5.0), (:average, 16.0 / 2.0))
+  sample = sample_of(villages() + [home("c1", 1.0, 12.0)], choice)
+  expect matches(sample.total(row => row.goats), 42.0, 16.0 + added)
+}
+
+test "a record with no weight keeps its cluster in the design, and needs no value" {
+  goats = sample_of(villages() + [home("a3", 0.0, F64.nan())]).total(row => row.goats)
+  expect goats.degrees_of_freedom == 4
+  expect matches(goats, 30.0, 1.5 * (4.0 + 16.0 + 36.0) + 12.0)
+}
+
+test "a bad weight is refused by its index" {
+  weight = each(-1.0, F64.nan(), F64.infinity())
+  expect sample_of(villages() + [home("a1", weight, 1.0)]) fails :bad_weight(6)
+}
+
+test "a missing or infinite value is refused by its index" {
+  bad = each(some(F64.nan()), some(-F64.infinity()), none)
+  sample = sample_of(villages())
+  expect sample.total(row => if row.goats == 5.0 { bad } else { row.goats }) fails :bad_value(2)
+}
+
+test "a confidence level has to be a fraction" {
+  confidence = each(0.0, 1.0, 95.0, -0.5, F64.nan())
+  expect sample_of(villages()).total(row => row.goats, confidence: confidence) fails :bad_confidence
+}
+
+test "very large and very small units work, until the answer doesn't fit" {
+  sample = sample_of(villages())
+  unit = each(1e-250, 1e250)
+  expect (sample.total(row => row.goats * unit).standard_error / unit).is_near(4.0, 1e-12)
+  expect sample.total(row => row.goats * 1e307) fails :overflow
+}
+
+test "clusters that differ only by rounding have no variation" {
+  homes = [home("a1", 1.0, 0.1), home("a1", 1.0, 0.2), home("a2", 1.0, 0.3)]
+  expect sample_of(homes).total(row => row.goats).standard_error == 0.0
+}
