@@ -65,15 +65,46 @@ pub fn Sample.total(self, value_of: fn(Row) -> F64?, confidence: F64 = 0.95) -> 
   }
 
   critical = critical_value(@design, confidence)
-  statistic = estimators.total(@design, @observe(value_of))
+  statistic = estimators.total(@design, @observe(value_of, _ => 1.0))
   report(@design, statistic, Interval.around(statistic, critical))
 }
 
-fn Sample.observe(self, value_of: fn(Row) -> F64?) -> List<Observation> fails Problem {
+// Estimates the population's mean. Values of 0 and 1 estimate a proportion.
+pub fn Sample.mean(self, value_of: fn(Row) -> F64?, confidence: F64 = 0.95) -> Estimate
+    fails Problem {
+  claim if succeeds {
+    result.degrees_of_freedom == @design.clusters.size - @design.strata.size
+  }
+
+  @ratio(value_of, _ => 1.0, confidence)
+}
+
+// Estimates the population's total of one value, divided by its total of another.
+pub fn Sample.ratio(
+  self,
+  numerator_of: fn(Row) -> F64?,
+  denominator_of: fn(Row) -> F64?,
+  confidence: F64 = 0.95,
+) -> Estimate fails Problem {
+  claim if succeeds {
+    result.degrees_of_freedom == @design.clusters.size - @design.strata.size
+  }
+
+  critical = critical_value(@design, confidence)
+  statistic = estimators.ratio(@design, @observe(numerator_of, denominator_of))
+  report(@design, statistic, Interval.around(statistic, critical))
+}
+
+fn Sample.observe(
+  self,
+  value_of: fn(Row) -> F64?,
+  denominator_of: fn(Row) -> F64?,
+) -> List<Observation> fails Problem {
   @members.map(member => Observation {
     cluster: member.cluster,
     weight: member.weight,
     value: @value_at(member.row, value_of),
+    denominator: @value_at(member.row, denominator_of),
   })
 }
 

@@ -96,3 +96,43 @@ test "clusters that differ only by rounding have no variation" {
   homes = [home("a1", 1.0, 0.1), home("a1", 1.0, 0.2), home("a2", 1.0, 0.3)]
   expect sample_of(homes).total(row => row.goats).standard_error == 0.0
 }
+
+test "a mean's variance comes from its residuals' totals" {
+  // Those are -4, 4 | -1, 1, 0, and the weights add up to 10.
+  expect matches(
+    sample_of(villages()).mean(row => row.goats),
+    3.0,
+    (2.0 * 32.0 + 1.5 * 2.0) / 100.0,
+  )
+}
+
+test "a ratio is one of totals" {
+  // The residuals' totals are -7, 1 | 0.5, 2.5, 3, and there are 20 people.
+  goats_each = sample_of(villages()).ratio(row => row.goats, row => row.people)
+  expect matches(goats_each, 1.5, (2.0 * 32.0 + 1.5 * 3.5) / 400.0)
+}
+
+test "a ratio needs a denominator" {
+  sample = sample_of(villages())
+  expect sample.ratio(row => row.goats, row => row.people - 2.0) fails :zero_denominator
+  expect sample.ratio(row => row.goats, _ => none) fails :bad_value(0)
+  expect sample.ratio(row => row.goats, _ => 2e307) fails :overflow
+}
+
+test "asking the same villages the same thing 50 times doesn't narrow the error bar" {
+  once = sample_of(villages()).mean(row => row.goats)
+  repeated = sample_of(villages().flat_map(row => List.filled(50, row))).mean(row => row.goats)
+  expect repeated.standard_error.is_near(once.standard_error, 1e-12)
+}
+
+test "a constant mean or ratio has no variation, however it rounds" {
+  sample = sample_of(villages().map(row => Home { ..row, weight: row.goats / 7.0 }))
+  constant = F64(each(1..30)) / 10.0
+  expect sample.mean(_ => constant).standard_error == 0.0
+  expect sample.ratio(row => constant * row.people, row => row.people).standard_error == 0.0
+}
+
+test "a large offset doesn't swamp the variation" {
+  shifted = sample_of(villages()).mean(row => row.goats + 1e12)
+  expect shifted.standard_error.is_near(F64(0.67).sqrt(), 1e-9)
+}

@@ -1,11 +1,13 @@
 // Turns the members of a sample into a statistic and its standard error.
 
 import ./design { Design }
+import ./problem { Problem }
 import ./sums { Sum, norm, sum_of }
 import ./variance
 
-// One member's answer. `cluster` is its cluster's number in the design.
-pub data Observation { cluster: Int, weight: F64, value: F64 }
+// One member's answer. `cluster` is its cluster's number in the design. A mean is a ratio whose
+// denominators are all 1.
+pub data Observation { cluster: Int, weight: F64, value: F64, denominator: F64 }
 
 pub data Statistic { value: F64, standard_error: F64 }
 
@@ -15,6 +17,16 @@ pub fn total(design: Design, observations: [Observation]) -> Statistic {
     value: weighted_sum(observations, one => one.value),
     standard_error: variance.standard_error(design, deviations),
   }
+}
+
+// To first order, a ratio's error is the total of its residuals over the total of its denominators.
+pub fn ratio(design: Design, observations: [Observation]) -> Statistic fails Problem {
+  denominator = weighted_sum(observations, one => one.denominator)
+  if denominator == 0.0 { fail :zero_denominator }
+  value = weighted_sum(observations, one => one.value) / denominator
+  deviations = residual_deviations(design, observations, one => one.value - value * one.denominator)
+  changes = deviations.map(deviation => deviation / denominator)
+  Statistic { value, standard_error: variance.standard_error(design, changes) }
 }
 
 // Returns each cluster's deviation, or zeros if rounding could account for them all. Otherwise

@@ -5,6 +5,7 @@ pub type Problem =
   | no_degrees_of_freedom
   | bad_confidence
   | bad_value(row: Int)
+  | zero_denominator
   | overflow
 
 pub Problem is Shown {
@@ -15,6 +16,7 @@ pub Problem is Shown {
       :no_degrees_of_freedom => "no stratum has two sampled clusters to compare"
       :bad_confidence => "a confidence level has to be above 0 and below 1"
       :bad_value(row) => "the value at index {row} is missing or isn't finite"
+      :zero_denominator => "the weighted total of the ratio's denominator is zero"
       :overflow => "the numbers are too large to calculate with"
     }
   }
