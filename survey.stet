@@ -33,7 +33,8 @@ pub type Sample<Row: Owned> {
 type Member { row: Int, cluster: Int, weight: F64 }
 
 // Takes every record of the survey, in any order. It fails if a stratum has only one cluster,
-// unless `single_cluster` says how to handle that.
+// unless `single_cluster` says how to handle that. Don't filter the records first, since that
+// loses clusters. Use `subgroup`.
 pub fn Sample.new(
   take rows: List<Row>,
   draw_of: fn(Row) -> Draw,
@@ -55,6 +56,29 @@ pub fn Sample.new(
   }
 
   Sample { rows: Frozen.of(rows), design: Frozen.of(whole), members }
+}
+
+// Narrows the estimates to the records that pass a test. The design keeps all of its clusters,
+// since finding no members in one is part of what could have turned out differently.
+pub fn Sample.subgroup(self, is_member: fn(Row) -> Bool) -> Sample<Row> {
+  claim identical(result.design, @design)
+
+  @with_members(@members.filter(member => is_member(@rows[member.row])))
+}
+
+// Returns a subgroup for each key, in the order that the keys first appear.
+pub fn Sample.subgroups_by<Row: Owned, Group: Key + Copy>(
+  self,
+  key_of: fn(Row) -> Group,
+) -> Map<Group, Sample<Row>> {
+  claim every _, group in result { identical(group.design, @design) }
+
+  var groups = Map<Group, Sample<Row>>()
+  for key, members in @members.group_by(member => key_of(@rows[member.row])) {
+    groups[key] = @with_members(members)
+  }
+
+  groups
 }
 
 // Estimates the population's total of a value. A value of 1 estimates its size.
@@ -93,6 +117,10 @@ pub fn Sample.ratio(
   critical = critical_value(@design, confidence)
   statistic = estimators.ratio(@design, @observe(numerator_of, denominator_of))
   report(@design, statistic, Interval.around(statistic, critical))
+}
+
+fn Sample.with_members(self, take members: List<Member>) -> Sample<Row> {
+  Sample { rows: @rows, design: @design, members }
 }
 
 fn Sample.observe(

@@ -136,3 +136,50 @@ test "a large offset doesn't swamp the variation" {
   shifted = sample_of(villages()).mean(row => row.goats + 1e12)
   expect shifted.standard_error.is_near(F64(0.67).sqrt(), 1e-9)
 }
+
+test "a subgroup keeps the clusters where it has no members" {
+  herders = sample_of(villages()).subgroup(row => row.goats >= 4.0)
+
+  // The totals are 0, 10 | 0, 4, 0.
+  goats = herders.total(row => row.goats)
+  expect matches(goats, 14.0, 100.0 + 16.0)
+  expect goats.degrees_of_freedom == 3
+
+  // The residuals' totals are 0, 2/3 | 0, -2/3, 0.
+  expect matches(herders.mean(row => row.goats), 14.0 / 3.0, (4.0 / 9.0 + 4.0 / 9.0) / 9.0)
+}
+
+test "a subgroup keeps the strata where it has no members" {
+  goats = sample_of(villages()).subgroup(row => row.region == "a").total(row => row.goats)
+  expect matches(goats, 18.0, 4.0) and goats.degrees_of_freedom == 3
+}
+
+test "a subgroup can be narrowed, and values outside it aren't read" {
+  sample = sample_of(villages() + [home("b1", 1.0, F64.nan())])
+  answered = sample.subgroup(row => not row.goats.is_nan())
+  expect matches(answered.subgroup(row => row.region == "b").total(row => row.goats), 12.0, 12.0)
+}
+
+test "splitting by a key gives the same subgroups as testing for each" {
+  sample = sample_of(villages())
+  groups = sample.subgroups_by(row => row.village)
+  expect groups.keys() == ["1", "2", "3"]
+  for village, group in groups {
+    tested = sample.subgroup(row => row.village == village)
+    expect group.total(row => row.goats) == tested.total(row => row.goats)
+  }
+}
+
+test "an empty subgroup has a total but no mean" {
+  nobody = sample_of(villages()).subgroup(_ => false)
+  expect matches(nobody.total(row => row.goats), 0.0, 0.0)
+  expect nobody.mean(row => row.goats) fails :no_members
+}
+
+test "a subgroup in one cluster has an error bar for its total, but not for its mean" {
+  village = sample_of(villages()).subgroup(row => row.region == "a" and row.village == "1")
+  expect matches(village.total(row => row.goats), 8.0, 64.0)
+  expect village.mean(row => row.goats) fails :members_in_one_cluster(_)
+  expect ((village.mean(row => row.goats).value) catch :members_in_one_cluster(value) { value })
+    == 2.0
+}

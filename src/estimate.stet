@@ -17,6 +17,8 @@ pub type Estimate {
   claim @low <= @value <= @high and @low.is_finite() and @high.is_finite()
   claim @standard_error >= 0.0 and @standard_error.is_finite()
 
+pub Estimate is Equal
+
 // Returns how many standard errors an interval reaches on each side of its estimate.
 pub fn critical_value(design: Design, confidence: F64) -> F64 fails Problem {
   if not (0.0 < confidence < 1.0) { fail :bad_confidence }

@@ -21,9 +21,17 @@ pub fn total(design: Design, observations: [Observation]) -> Statistic {
 
 // To first order, a ratio's error is the total of its residuals over the total of its denominators.
 pub fn ratio(design: Design, observations: [Observation]) -> Statistic fails Problem {
+  // The residuals add up to 0, so a group that's all in one cluster would seem to have no error.
+  claim if succeeds {
+    any one in observations { one.cluster != observations[0].cluster }
+  }
+
+  first = observations.first() else fail :no_members
   denominator = weighted_sum(observations, one => one.denominator)
   if denominator == 0.0 { fail :zero_denominator }
   value = weighted_sum(observations, one => one.value) / denominator
+  if observations.all(one => one.cluster == first.cluster) { fail :members_in_one_cluster(value) }
+
   deviations = residual_deviations(design, observations, one => one.value - value * one.denominator)
   changes = deviations.map(deviation => deviation / denominator)
   Statistic { value, standard_error: variance.standard_error(design, changes) }

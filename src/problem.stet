@@ -5,6 +5,9 @@ pub type Problem =
   | no_degrees_of_freedom
   | bad_confidence
   | bad_value(row: Int)
+  | no_members
+  // This holds the estimate, which has no error bar.
+  | members_in_one_cluster(value: F64)
   | zero_denominator
   | overflow
 
@@ -16,6 +19,9 @@ pub Problem is Shown {
       :no_degrees_of_freedom => "no stratum has two sampled clusters to compare"
       :bad_confidence => "a confidence level has to be above 0 and below 1"
       :bad_value(row) => "the value at index {row} is missing or isn't finite"
+      :no_members => "the group has no record with a weight above zero"
+      :members_in_one_cluster(_) =>
+        "the group's members are all in one cluster, so its error can't be measured"
       :zero_denominator => "the weighted total of the ratio's denominator is zero"
       :overflow => "the numbers are too large to calculate with"
     }
