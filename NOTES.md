@@ -18,3 +18,4 @@
 - A sample in which no stratum has two clusters has no degrees of freedom, and is refused whatever the user chose.
 - A record with a weight of 0 keeps its cluster in the design, but isn't a member of any estimate, and its values are never read.
 - A standard error that rounding could account for (about 1e-15 of the weighted values' magnitude) is reported as 0.
+- The jackknife measures each change from the whole sample's estimate, and not from the average of the replicates.

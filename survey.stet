@@ -7,8 +7,10 @@ import ./src/design { Cluster, Design }
 import ./src/estimate { Interval, critical_value, report }
 import ./src/estimators { Observation }
 import ./src/problem
+import ./src/variance
 
 pub type Estimate = estimate.Estimate
+pub type Method = variance.Method
 pub type Problem = problem.Problem
 pub type SingleCluster = design.SingleCluster
 
@@ -26,6 +28,7 @@ pub data Draw {
 pub type Sample<Row: Owned> {
   rows: Frozen<List<Row>>,
   design: Frozen<Design>,
+  method: Method,
   members: List<Member>,
 }
 
@@ -39,6 +42,7 @@ pub fn Sample.new(
   take rows: List<Row>,
   draw_of: fn(Row) -> Draw,
   single_cluster: SingleCluster = :refuse,
+  method: Method = :linearization,
 ) -> Sample<Row> fails Problem {
   var sampled = List<Cluster>(), weights = List<F64>()
   for row, record in rows {
@@ -55,7 +59,7 @@ pub fn Sample.new(
     if weight > 0.0 { members.push(Member { row, cluster, weight }) }
   }
 
-  Sample { rows: Frozen.of(rows), design: Frozen.of(whole), members }
+  Sample { rows: Frozen.of(rows), design: Frozen.of(whole), method, members }
 }
 
 // Narrows the estimates to the records that pass a test. The design keeps all of its clusters,
@@ -115,12 +119,12 @@ pub fn Sample.ratio(
   }
 
   critical = critical_value(@design, confidence)
-  statistic = estimators.ratio(@design, @observe(numerator_of, denominator_of))
+  statistic = estimators.ratio(@design, @method, @observe(numerator_of, denominator_of))
   report(@design, statistic, Interval.around(statistic, critical))
 }
 
 fn Sample.with_members(self, take members: List<Member>) -> Sample<Row> {
-  Sample { rows: @rows, design: @design, members }
+  Sample { rows: @rows, design: @design, method: @method, members }
 }
 
 fn Sample.observe(

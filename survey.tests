@@ -4,11 +4,16 @@ fn home(place: Str, weight: F64, goats: F64, people: F64 = 1.0) -> Home {
   Home { region: place[..1], village: place[1..], weight, goats, people }
 }
 
-fn sample_of(homes: [Home], single_cluster: SingleCluster = :refuse) -> Sample<Home> {
+fn sample_of(
+  homes: [Home],
+  single_cluster: SingleCluster = :refuse,
+  method: Method = :linearization,
+) -> Sample<Home> {
   Sample<Home>.new(
     homes,
     row => Draw { stratum: row.region, cluster: row.village, weight: row.weight },
     single_cluster,
+    method,
   )
 }
 
@@ -182,4 +187,20 @@ test "a subgroup in one cluster has an error bar for its total, but not for its 
   expect village.mean(row => row.goats) fails :members_in_one_cluster(_)
   expect ((village.mean(row => row.goats).value) catch :members_in_one_cluster(value) { value })
     == 2.0
+}
+
+test "the jackknife drops each village, and weights up the rest of its region" {
+  in_a = [32.0 / 8.0, 28.0 / 12.0].sum(mean => (mean - 3.0).powi(2))
+  in_b = [33.0 / 10.5, 30.0 / 10.5, 27.0 / 9.0].sum(mean => (mean - 3.0).powi(2))
+  sample = sample_of(villages(), method: :jackknife)
+  expect matches(sample.mean(row => row.goats), 3.0, in_a / 2.0 + in_b * 2.0 / 3.0)
+  expect matches(sample.total(row => row.goats), 30.0, 16.0)
+}
+
+test "the jackknife names a cluster that it can't drop" {
+  sample = sample_of(villages(), method: :jackknife)
+  expect sample.ratio(
+    row => row.people,
+    row => if row.goats == 5.0 { 0.1 } else { 0.0 },
+  ) fails :zero_denominator_without("a", "2")
 }

@@ -3,7 +3,7 @@
 import ./design { Design }
 import ./problem { Problem }
 import ./sums { Sum, norm, sum_of }
-import ./variance
+import ./variance { Method }
 
 // One member's answer. `cluster` is its cluster's number in the design. A mean is a ratio whose
 // denominators are all 1.
@@ -20,7 +20,8 @@ pub fn total(design: Design, observations: [Observation]) -> Statistic {
 }
 
 // To first order, a ratio's error is the total of its residuals over the total of its denominators.
-pub fn ratio(design: Design, observations: [Observation]) -> Statistic fails Problem {
+pub fn ratio(design: Design, method: Method, observations: [Observation]) -> Statistic
+    fails Problem {
   // The residuals add up to 0, so a group that's all in one cluster would seem to have no error.
   claim if succeeds {
     any one in observations { one.cluster != observations[0].cluster }
@@ -29,12 +30,34 @@ pub fn ratio(design: Design, observations: [Observation]) -> Statistic fails Pro
   first = observations.first() else fail :no_members
   denominator = weighted_sum(observations, one => one.denominator)
   if denominator == 0.0 { fail :zero_denominator }
+  if not denominator.is_finite() { fail :overflow }
   value = weighted_sum(observations, one => one.value) / denominator
   if observations.all(one => one.cluster == first.cluster) { fail :members_in_one_cluster(value) }
 
   deviations = residual_deviations(design, observations, one => one.value - value * one.denominator)
-  changes = deviations.map(deviation => deviation / denominator)
+  changes = match method {
+    :linearization => deviations.map(deviation => deviation / denominator)
+    :jackknife => jackknife_changes(design, observations, deviations)
+  }
+
   Statistic { value, standard_error: variance.standard_error(design, changes) }
+}
+
+// Dropping a cluster moves a ratio by exactly the change in its residuals' total, over the
+// denominator that remains. So the records needn't be weighted and summed again for each cluster.
+fn jackknife_changes(design: Design, observations: [Observation], deviations: [F64]) -> List<F64>
+    fails Problem {
+  claim if succeeds { result.size == design.clusters.size }
+
+  denominators = cluster_totals(design, observations, one => one.denominator)
+  remaining = variance.totals_without_each(design, denominators)
+  if not remaining.all(denominator => denominator.is_finite()) { fail :overflow }
+  if remaining.find(0.0) is some(number) {
+    dropped = design.clusters.key_at(number)
+    fail :zero_denominator_without(dropped.stratum, dropped.label)
+  }
+
+  List.filled_by(remaining.size, cluster => deviations[cluster] / remaining[cluster])
 }
 
 // Returns each cluster's deviation, or zeros if rounding could account for them all. Otherwise

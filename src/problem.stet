@@ -9,6 +9,7 @@ pub type Problem =
   // This holds the estimate, which has no error bar.
   | members_in_one_cluster(value: F64)
   | zero_denominator
+  | zero_denominator_without(stratum: Text, cluster: Text)
   | overflow
 
 pub Problem is Shown {
@@ -23,6 +24,8 @@ pub Problem is Shown {
       :members_in_one_cluster(_) =>
         "the group's members are all in one cluster, so its error can't be measured"
       :zero_denominator => "the weighted total of the ratio's denominator is zero"
+      :zero_denominator_without(stratum, cluster) =>
+        "the denominator is zero once cluster \"{cluster}\" of stratum \"{stratum}\" is dropped"
       :overflow => "the numbers are too large to calculate with"
     }
   }

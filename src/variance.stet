@@ -4,6 +4,13 @@
 import ./design { Design }
 import ./sums { norm, sum_of }
 
+// How a standard error is worked out. For a total, the two give the same answer.
+pub type Method =
+  // Treat the estimate as a total of the clusters' first-order effects on it.
+  | linearization
+  // Drop each cluster in turn, and see how far the estimate moves.
+  | jackknife
+
 // Returns how far each cluster's total is from its stratum's average, scaled so that its square is
 // the cluster's part of the variance of the grand total.
 pub fn deviations(design: Design, totals: [F64]) -> List<F64> {
@@ -26,6 +33,32 @@ pub fn deviations(design: Design, totals: [F64]) -> List<F64> {
   }
 
   scaled
+}
+
+// Returns what the grand total becomes when each cluster is dropped, and the rest of its stratum is
+// weighted up to stand in for it. Under `center`, the whole sample stands in for a cluster that's
+// alone in its stratum. Otherwise such a cluster is never dropped.
+pub fn totals_without_each(design: Design, totals: [F64]) -> List<F64> {
+  proved require totals.size == design.clusters.size
+
+  claim result.size == totals.size
+
+  grand_total = sum_of(totals, total => total)
+  var remaining = List.filled(totals.size, grand_total)
+  for _, clusters in design.strata {
+    if clusters.size > 1 {
+      stratum_total = sum_of(clusters, cluster => totals[cluster])
+      for cluster in clusters {
+        stand_in = (stratum_total - totals[cluster]) / F64(clusters.size - 1)
+        remaining[cluster] = grand_total - totals[cluster] + stand_in
+      }
+    } else if design.single_cluster == :center {
+      others = grand_total - totals[clusters[0]]
+      remaining[clusters[0]] = others + others / F64(totals.size - 1)
+    }
+  }
+
+  remaining
 }
 
 // Combines the clusters' deviations into a standard error.
