@@ -19,3 +19,4 @@
 - A record with a weight of 0 keeps its cluster in the design, but isn't a member of any estimate, and its values are never read.
 - A standard error that rounding could account for (about 1e-15 of the weighted values' magnitude) is reported as 0.
 - The jackknife measures each change from the whole sample's estimate, and not from the average of the replicates.
+- A percentile's lower limit uses the error of the share strictly below it, and its upper limit that of the share strictly above.

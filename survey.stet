@@ -6,6 +6,7 @@ pub module
 import ./src/design { Cluster, Design }
 import ./src/estimate { Interval, critical_value, report }
 import ./src/estimators { Observation }
+import ./src/percentiles
 import ./src/problem
 import ./src/variance
 
@@ -121,6 +122,25 @@ pub fn Sample.ratio(
   critical = critical_value(@design, confidence)
   statistic = estimators.ratio(@design, @method, @observe(numerator_of, denominator_of))
   report(@design, statistic, Interval.around(statistic, critical))
+}
+
+// Estimates the least value that at least `percent` of the population is at or below, so 50 gives
+// the median.
+pub fn Sample.percentile(
+  self,
+  value_of: fn(Row) -> F64?,
+  percent: F64,
+  confidence: F64 = 0.95,
+) -> Estimate fails Problem {
+  claim if succeeds {
+    result.degrees_of_freedom == @design.clusters.size - @design.strata.size
+  }
+
+  if not (0.0 < percent < 100.0) { fail :bad_percent }
+  critical = critical_value(@design, confidence)
+  observations = @observe(value_of, _ => 1.0)
+  found = percentiles.woodruff(@design, @method, observations, percent / 100.0, critical)
+  report(@design, found.statistic, found.interval)
 }
 
 fn Sample.with_members(self, take members: List<Member>) -> Sample<Row> {

@@ -204,3 +204,49 @@ test "the jackknife names a cluster that it can't drop" {
     row => if row.goats == 5.0 { 0.1 } else { 0.0 },
   ) fails :zero_denominator_without("a", "2")
 }
+
+// Homes with 1 to `count` goats, each in a village of its own.
+fn simple_sample(count: Size, weight: F64 = 1.0) -> Sample<Home> {
+  sample_of(List.filled_by(count, i => home("a{i}", weight, F64(count - i))))
+}
+
+test "a percentile is the least value with that much of the weight at or below it" {
+  // The values 1 to 5 have 20, 10, 40, 10 and 20 percent of the weight.
+  (percent, goats) =
+    each((0.1, 1.0), (20.0, 1.0), (20.1, 2.0), (50.0, 3.0), (80.0, 4.0), (99.9, 5.0))
+  expect sample_of(villages()).percentile(row => row.goats, percent).value == goats
+}
+
+test "rounding doesn't move a percentile that falls exactly on a value" {
+  sample = simple_sample(1000, each(1.0, 0.1, 1.0 / 3.0))
+  for rank in 1..1000 {
+    expect sample.percentile(row => row.goats, F64(rank) / 10.0).value == F64(rank)
+  }
+}
+
+test "a percentile's interval is that of its share, read back as values" {
+  // The share's margin is 1.984217 * 0.0503, or 9.97 percent.
+  median = simple_sample(100).percentile(row => row.goats, 50.0)
+  expect (median.low, median.value, median.high) == (41.0, 50.0, 60.0)
+  expect median.standard_error.is_near(9.5 / 1.984217, 1e-6)
+}
+
+test "a median that only just falls on the largest value isn't taken to be exact" {
+  median = simple_sample(100).percentile(row => if row.goats > 49.0 { 1.0 } else { 0.0 }, 50.0)
+  expect (median.low, median.value, median.high) == (0.0, 1.0, 1.0)
+}
+
+test "a percentile is refused when a mean would be, or when it's out of range" {
+  sample = sample_of(villages())
+  percent = each(0.0, 100.0, -1.0, F64.nan())
+  expect sample.percentile(row => row.goats, percent) fails :bad_percent
+  expect sample.subgroup(_ => false).percentile(row => row.goats, 50.0) fails :no_members
+
+  village = sample.subgroup(row => row.village == "3")
+  expect village.percentile(row => row.goats, 50.0) fails :members_in_one_cluster(_)
+  median = (village.percentile(row => row.goats, 50.0).value) catch :members_in_one_cluster(value) {
+    value
+  }
+
+  expect median == 3.0
+}

@@ -4,6 +4,7 @@ pub type Problem =
   | single_cluster(stratum: Text)
   | no_degrees_of_freedom
   | bad_confidence
+  | bad_percent
   | bad_value(row: Int)
   | no_members
   // This holds the estimate, which has no error bar.
@@ -19,6 +20,7 @@ pub Problem is Shown {
       :single_cluster(stratum) => "stratum \"{stratum}\" has one sampled cluster, so set single_cluster to say how to handle it"
       :no_degrees_of_freedom => "no stratum has two sampled clusters to compare"
       :bad_confidence => "a confidence level has to be above 0 and below 1"
+      :bad_percent => "a percentile has to be above 0 and below 100"
       :bad_value(row) => "the value at index {row} is missing or isn't finite"
       :no_members => "the group has no record with a weight above zero"
       :members_in_one_cluster(_) =>
