@@ -20,3 +20,4 @@
 - A standard error that rounding could account for (about 1e-15 of the weighted values' magnitude) is reported as 0.
 - The jackknife measures each change from the whole sample's estimate, and not from the average of the replicates.
 - A percentile's lower limit uses the error of the share strictly below it, and its upper limit that of the share strictly above.
+- An effective size compares with a simple random sample of the whole population, drawn with replacement, that's expected to hold as many members. A percentile has the smaller of its two shares' effective sizes.

@@ -5,9 +5,10 @@ pub module
 
 import ./src/design { Cluster, Design }
 import ./src/estimate { Interval, critical_value, report }
-import ./src/estimators { Observation }
+import ./src/estimators { Observation, Plan }
 import ./src/percentiles
 import ./src/problem
+import ./src/sums { sum_of }
 import ./src/variance
 
 pub type Estimate = estimate.Estimate
@@ -26,12 +27,7 @@ pub data Draw {
 }
 
 // Records of the user's own type, and the design that they were sampled by.
-pub type Sample<Row: Owned> {
-  rows: Frozen<List<Row>>,
-  design: Frozen<Design>,
-  method: Method,
-  members: List<Member>,
-}
+pub type Sample<Row: Owned> { rows: Frozen<List<Row>>, plan: Frozen<Plan>, members: List<Member> }
 
 // A record that counts toward estimates. Its weight is above zero.
 type Member { row: Int, cluster: Int, weight: F64 }
@@ -60,13 +56,14 @@ pub fn Sample.new(
     if weight > 0.0 { members.push(Member { row, cluster, weight }) }
   }
 
-  Sample { rows: Frozen.of(rows), design: Frozen.of(whole), method, members }
+  plan = Plan { design: whole, method, total_weight: sum_of(members, member => member.weight) }
+  Sample { rows: Frozen.of(rows), plan: Frozen.of(plan), members }
 }
 
 // Narrows the estimates to the records that pass a test. The design keeps all of its clusters,
 // since finding no members in one is part of what could have turned out differently.
 pub fn Sample.subgroup(self, is_member: fn(Row) -> Bool) -> Sample<Row> {
-  claim identical(result.design, @design)
+  claim identical(result.plan, @plan)
 
   @with_members(@members.filter(member => is_member(@rows[member.row])))
 }
@@ -76,7 +73,7 @@ pub fn Sample.subgroups_by<Row: Owned, Group: Key + Copy>(
   self,
   key_of: fn(Row) -> Group,
 ) -> Map<Group, Sample<Row>> {
-  claim every _, group in result { identical(group.design, @design) }
+  claim every _, group in result { identical(group.plan, @plan) }
 
   var groups = Map<Group, Sample<Row>>()
   for key, members in @members.group_by(member => key_of(@rows[member.row])) {
@@ -90,19 +87,20 @@ pub fn Sample.subgroups_by<Row: Owned, Group: Key + Copy>(
 pub fn Sample.total(self, value_of: fn(Row) -> F64?, confidence: F64 = 0.95) -> Estimate
     fails Problem {
   claim if succeeds {
-    result.degrees_of_freedom == @design.clusters.size - @design.strata.size
+    result.degrees_of_freedom == @plan.design.degrees_of_freedom()
   }
 
-  critical = critical_value(@design, confidence)
-  statistic = estimators.total(@design, @observe(value_of, _ => 1.0))
-  report(@design, statistic, Interval.around(statistic, critical))
+  critical = critical_value(@plan.design, confidence)
+  observations = @observe(value_of, _ => 1.0)
+  statistic = estimators.total(@plan, observations)
+  report(@plan.design, observations, statistic, Interval.around(statistic, critical))
 }
 
 // Estimates the population's mean. Values of 0 and 1 estimate a proportion.
 pub fn Sample.mean(self, value_of: fn(Row) -> F64?, confidence: F64 = 0.95) -> Estimate
     fails Problem {
   claim if succeeds {
-    result.degrees_of_freedom == @design.clusters.size - @design.strata.size
+    result.degrees_of_freedom == @plan.design.degrees_of_freedom()
   }
 
   @ratio(value_of, _ => 1.0, confidence)
@@ -116,12 +114,13 @@ pub fn Sample.ratio(
   confidence: F64 = 0.95,
 ) -> Estimate fails Problem {
   claim if succeeds {
-    result.degrees_of_freedom == @design.clusters.size - @design.strata.size
+    result.degrees_of_freedom == @plan.design.degrees_of_freedom()
   }
 
-  critical = critical_value(@design, confidence)
-  statistic = estimators.ratio(@design, @method, @observe(numerator_of, denominator_of))
-  report(@design, statistic, Interval.around(statistic, critical))
+  critical = critical_value(@plan.design, confidence)
+  observations = @observe(numerator_of, denominator_of)
+  statistic = estimators.ratio(@plan, observations)
+  report(@plan.design, observations, statistic, Interval.around(statistic, critical))
 }
 
 // Estimates the least value that at least `percent` of the population is at or below, so 50 gives
@@ -133,18 +132,18 @@ pub fn Sample.percentile(
   confidence: F64 = 0.95,
 ) -> Estimate fails Problem {
   claim if succeeds {
-    result.degrees_of_freedom == @design.clusters.size - @design.strata.size
+    result.degrees_of_freedom == @plan.design.degrees_of_freedom()
   }
 
   if not (0.0 < percent < 100.0) { fail :bad_percent }
-  critical = critical_value(@design, confidence)
+  critical = critical_value(@plan.design, confidence)
   observations = @observe(value_of, _ => 1.0)
-  found = percentiles.woodruff(@design, @method, observations, percent / 100.0, critical)
-  report(@design, found.statistic, found.interval)
+  found = percentiles.woodruff(@plan, observations, percent / 100.0, critical)
+  report(@plan.design, observations, found.statistic, found.interval)
 }
 
 fn Sample.with_members(self, take members: List<Member>) -> Sample<Row> {
-  Sample { rows: @rows, design: @design, method: @method, members }
+  Sample { rows: @rows, plan: @plan, members }
 }
 
 fn Sample.observe(

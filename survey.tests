@@ -250,3 +250,33 @@ test "a percentile is refused when a mean would be, or when it's out of range" {
 
   expect median == 3.0
 }
+
+fn is_worth(found: Estimate, records: F64) -> Bool {
+  found.effective_size is some(size) and size.is_near(records, 1e-9)
+}
+
+test "a simple random sample is worth its own size, for every statistic and subgroup" {
+  count = each(100, 37)
+  group = simple_sample(100, 2.5).subgroup(row => row.goats <= F64(count))
+  estimates = [
+    group.total(row => row.goats),
+    group.mean(row => row.goats),
+    group.ratio(row => row.people, row => row.goats),
+    group.percentile(row => row.goats, 25.0),
+  ]
+
+  for found in estimates {
+    expect found.sample_size == count and is_worth(found, F64(count))
+  }
+}
+
+test "villages whose homes are all alike are worth about one home each" {
+  homes = List.filled_by(1000, i => home("a{i / 50}", 1.0, F64(i / 50)))
+  expect is_worth(sample_of(homes).mean(row => row.goats), 19.0 * 1000.0 / 999.0)
+}
+
+test "there's no effective size without variation" {
+  sample = sample_of(villages())
+  expect sample.mean(_ => 1.0).effective_size is none
+  expect sample.subgroup(row => row.goats == 5.0).total(row => row.goats).effective_size is none
+}

@@ -9,19 +9,23 @@ import ./variance { Method }
 // denominators are all 1.
 pub data Observation { cluster: Int, weight: F64, value: F64, denominator: F64 }
 
-pub data Statistic { value: F64, standard_error: F64 }
+// What a sample shares with all of its subgroups.
+pub data Plan { design: Design, method: Method, total_weight: F64 }
 
-pub fn total(design: Design, observations: [Observation]) -> Statistic {
-  deviations = residual_deviations(design, observations, one => one.value)
+pub data Statistic { value: F64, standard_error: F64, effective_size: F64? }
+
+pub fn total(plan: Plan, observations: [Observation]) -> Statistic {
+  deviations = residual_deviations(plan.design, observations, one => one.value)
+  standard_error = variance.standard_error(plan.design, deviations)
   Statistic {
     value: weighted_sum(observations, one => one.value),
-    standard_error: variance.standard_error(design, deviations),
+    standard_error,
+    effective_size: effective_size(plan, observations, standard_error, one => one.value),
   }
 }
 
 // To first order, a ratio's error is the total of its residuals over the total of its denominators.
-pub fn ratio(design: Design, method: Method, observations: [Observation]) -> Statistic
-    fails Problem {
+pub fn ratio(plan: Plan, observations: [Observation]) -> Statistic fails Problem {
   // The residuals add up to 0, so a group that's all in one cluster would seem to have no error.
   claim if succeeds {
     any one in observations { one.cluster != observations[0].cluster }
@@ -34,13 +38,47 @@ pub fn ratio(design: Design, method: Method, observations: [Observation]) -> Sta
   value = weighted_sum(observations, one => one.value) / denominator
   if observations.all(one => one.cluster == first.cluster) { fail :members_in_one_cluster(value) }
 
-  deviations = residual_deviations(design, observations, one => one.value - value * one.denominator)
-  changes = match method {
+  deviations = residual_deviations(plan.design, observations, one => one.residual(value))
+  changes = match plan.method {
     :linearization => deviations.map(deviation => deviation / denominator)
-    :jackknife => jackknife_changes(design, observations, deviations)
+    :jackknife => jackknife_changes(plan.design, observations, deviations)
   }
 
-  Statistic { value, standard_error: variance.standard_error(design, changes) }
+  standard_error = variance.standard_error(plan.design, changes)
+  Statistic {
+    value,
+    standard_error,
+    effective_size: effective_size(
+      plan,
+      observations,
+      standard_error,
+      one => one.residual(value) / denominator,
+    ),
+  }
+}
+
+fn Observation.residual(self, estimate: F64) -> F64 { @value - estimate * @denominator }
+
+// Returns how many members a simple random sample would need for the same standard error.
+// `influence` is a member's effect on the estimate, for each unit of its weight.
+fn effective_size(
+  plan: Plan,
+  observations: [Observation],
+  standard_error: F64,
+  influence: fn(Observation) -> F64,
+) -> F64? {
+  if standard_error == 0.0 or observations.size < 2 { return none }
+
+  count = F64(observations.size)
+  weight = sum_of(observations, one => one.weight)
+  average = weighted_sum(observations, influence) / weight
+  spread = norm(observations.map(one => (one.weight / weight).sqrt() * (influence(one) - average)))
+
+  // The simple sample is drawn from the whole population, and is large enough to expect `count`
+  // members. How many it gets varies, which adds to the error of a subgroup's total.
+  share = min(weight / plan.total_weight, 1.0)  // Only rounding could take it above 1.
+  simple_error = weight * spread.hypot((1.0 - share).sqrt() * average) / (count - share).sqrt()
+  count * (simple_error / standard_error).powi(2)
 }
 
 // Dropping a cluster moves a ratio by exactly the change in its residuals' total, over the

@@ -2,53 +2,41 @@
 // can't be linearized, and dropping one cluster at a time misjudges it. But the share of the
 // population below it is a mean, so that gets an interval, whose ends are then read back as values.
 
-import ./design { Design }
 import ./estimate { Interval }
-import ./estimators { Observation, Statistic }
+import ./estimators { Observation, Plan, Statistic }
 import ./problem { Problem }
 import ./sums { Sum }
-import ./variance { Method }
 
 pub data Percentile { statistic: Statistic, interval: Interval }
 
 // `share` is the percentile as a fraction, and `critical` is the interval's critical value.
-pub fn woodruff(
-  design: Design,
-  method: Method,
-  observations: [Observation],
-  share: F64,
-  critical: F64,
-) -> Percentile fails Problem {
+pub fn woodruff(plan: Plan, observations: [Observation], share: F64, critical: F64) -> Percentile
+    fails Problem {
   distribution = Distribution.new(observations)
   value = distribution.value_at(share)
 
   // Each end uses the share on its own side of the estimate. If both used the share at or below
   // it, an estimate that ties with the largest value would always seem to be exact.
-  below = share_where(
-    design,
-    method,
-    observations,
-    other => other < value,
-  ) catch :members_in_one_cluster(_) {
+  below = share_where(plan, observations, other => other < value) catch :members_in_one_cluster(_) {
     fail :members_in_one_cluster(value)
   }
 
-  above = share_where(design, method, observations, other => other > value)
+  above = share_where(plan, observations, other => other > value)
   low = distribution.value_at(share - critical * below.standard_error)
   high = distribution.value_at(share + critical * above.standard_error)
   standard_error = if low == high { 0.0 } else { (high - low) / (2.0 * critical) }
-  Percentile { statistic: Statistic { value, standard_error }, interval: Interval { low, high } }
+  effective_size = [below, above].filter_map(side => side.effective_size).min()
+  Percentile {
+    statistic: Statistic { value, standard_error, effective_size },
+    interval: Interval { low, high },
+  }
 }
 
-fn share_where(
-  design: Design,
-  method: Method,
-  observations: [Observation],
-  counts: fn(F64) -> Bool,
-) -> Statistic fails Problem {
+fn share_where(plan: Plan, observations: [Observation], counts: fn(F64) -> Bool) -> Statistic
+    fails Problem {
   indicators =
     observations.map(one => Observation { ..one, value: if counts(one.value) { 1.0 } else { 0.0 } })
-  estimators.ratio(design, method, indicators)
+  estimators.ratio(plan, indicators)
 }
 
 // The values in rising order, each with the weight of all those up to and including it.
