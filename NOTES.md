@@ -21,3 +21,4 @@
 - The jackknife measures each change from the whole sample's estimate, and not from the average of the replicates.
 - A percentile's lower limit uses the error of the share strictly below it, and its upper limit that of the share strictly above.
 - An effective size compares with a simple random sample of the whole population, drawn with replacement, that's expected to hold as many members. A percentile has the smaller of its two shares' effective sizes.
+- A ratio's sample size and grade leave out the records whose numerator and denominator are both 0.

@@ -8,10 +8,13 @@ import ./src/estimate { Interval, critical_value, report }
 import ./src/estimators { Observation, Plan }
 import ./src/percentiles
 import ./src/problem
+import ./src/reliability
 import ./src/sums { sum_of }
 import ./src/variance
 
+pub type Concern = reliability.Concern
 pub type Estimate = estimate.Estimate
+pub type Grade = reliability.Grade
 pub type Method = variance.Method
 pub type Problem = problem.Problem
 pub type SingleCluster = design.SingleCluster
@@ -103,7 +106,11 @@ pub fn Sample.mean(self, value_of: fn(Row) -> F64?, confidence: F64 = 0.95) -> E
     result.degrees_of_freedom == @plan.design.degrees_of_freedom()
   }
 
-  @ratio(value_of, _ => 1.0, confidence)
+  critical = critical_value(@plan.design, confidence)
+  observations = @observe(value_of, _ => 1.0)
+  statistic = estimators.ratio(@plan, observations)
+  interval = Interval.around_mean(statistic, critical, observations)
+  report(@plan.design, observations, statistic, interval)
 }
 
 // Estimates the population's total of one value, divided by its total of another.
@@ -118,7 +125,12 @@ pub fn Sample.ratio(
   }
 
   critical = critical_value(@plan.design, confidence)
-  observations = @observe(numerator_of, denominator_of)
+
+  // A record of 0 over 0 says nothing about the ratio. Counting it would let a yield per acre from
+  // three farms in a thousand homes pass for reliable.
+  observations =
+    @observe(numerator_of, denominator_of).filter(one => one.value != 0.0 or one.denominator != 0.0)
+  if observations.is_empty() and not @members.is_empty() { fail :zero_denominator }
   statistic = estimators.ratio(@plan, observations)
   report(@plan.design, observations, statistic, Interval.around(statistic, critical))
 }

@@ -280,3 +280,57 @@ test "there's no effective size without variation" {
   expect sample.mean(_ => 1.0).effective_size is none
   expect sample.subgroup(row => row.goats == 5.0).total(row => row.goats).effective_size is none
 }
+
+test "a large, well spread sample is reliable, and a small subgroup of it isn't" {
+  sample = simple_sample(200)
+  expect sample.total(row => row.goats).grade == :reliable
+  expect sample.mean(row => row.goats).grade == :reliable
+  expect sample.ratio(row => row.people, row => row.goats).grade == :reliable
+  expect sample.percentile(row => row.goats, 50.0).grade == :reliable
+  expect sample.subgroup(row => row.goats > 180.0).mean(row => row.goats).grade == :unreliable
+}
+
+test "a subgroup is graded by its own clusters and strata, however many the design has" {
+  // There are 20 regions of two villages, and `people` numbers the villages.
+  homes = List.filled_by(2000, i => Home {
+    region: "{i / 100}",
+    village: "{i / 50}",
+    weight: 1.0,
+    goats: F64(i % 7),
+    people: F64(i / 50),
+  })
+
+  (count, grade) =
+    each((4.0, Grade.unreliable), (5.0, :caution), (15.0, :caution), (16.0, :reliable))
+  expect sample_of(homes).subgroup(row => row.people < count).mean(row => row.goats).grade == grade
+}
+
+test "a ratio is graded by the records that bear on it" {
+  sample = simple_sample(1000)
+  rare = sample.ratio(
+    row => if row.goats > 997.0 { row.goats } else { 0.0 },
+    row => if row.goats > 997.0 { 1.0 } else { 0.0 },
+  )
+  expect rare.sample_size == 3 and rare.grade == :unreliable
+  expect sample.ratio(_ => 0.0, _ => 0.0) fails :zero_denominator
+}
+
+test "a precise count of the population is reliable" {
+  homes = List.filled_by(1000, i => home("a{i % 70}", 1.0, 0.0))
+  expect sample_of(homes).total(_ => 1.0).grade == :reliable
+}
+
+test "an interval that runs past the sampled values is unreliable" {
+  sample = simple_sample(100)
+  extreme = sample.percentile(row => row.goats + 1000.0, each(0.1, 2.0, 98.0, 99.9))
+  expect extreme.concerns.has(:beyond_the_data) and extreme.grade == :unreliable
+
+  usual = each(1.0, -1.0)
+  nearly_all = sample.mean(row => if row.goats > 2.0 { usual } else { 0.0 })
+  expect nearly_all.concerns == [:beyond_the_data]
+}
+
+test "a median among many ties calls for caution" {
+  median = simple_sample(299).percentile(row => (row.goats / 100.0).floor(), 50.0)
+  expect median.value == 1.0 and median.concerns == [:tied_values]
+}

@@ -3,6 +3,7 @@
 import ./design { Design }
 import ./estimators { Observation, Statistic }
 import ./problem { Problem }
+import ./reliability { Concern, Evidence, Grade, concerns_about, grade_for }
 import ./student
 
 pub type Estimate {
@@ -18,10 +19,16 @@ pub type Estimate {
   // How many a simple random sample would need, to be as precise. It's none if there's no
   // variation to measure that by.
   pub readonly effective_size: F64?,
+  pub readonly grade: Grade,
+  // The reasons for the grade, with the most serious first.
+  pub readonly concerns: List<Concern>,
 }
   claim @low <= @value <= @high and @low.is_finite() and @high.is_finite()
   claim @standard_error >= 0.0 and @standard_error.is_finite()
   claim if @effective_size is some(size) { size.is_finite() }
+  claim (@grade == :reliable) == @concerns.is_empty()
+  claim if @sample_size < 30 { @grade == :unreliable }
+  claim if @grade == :reliable { 0.0 < @standard_error <= 0.15 * @value.abs() }
 
 pub Estimate is Equal
 
@@ -31,13 +38,27 @@ pub fn critical_value(design: Design, confidence: F64) -> F64 fails Problem {
   student.critical_value(confidence, design.degrees_of_freedom())
 }
 
-pub data Interval { low: F64, high: F64 }
+pub data Interval { low: F64, high: F64, is_beyond_the_data: Bool = false }
 
 pub fn Interval.around(statistic: Statistic, critical: F64) -> Interval {
   margin = critical * statistic.standard_error
   Interval { low: statistic.value - margin, high: statistic.value + margin }
 }
 
+// An interval that runs past every sampled value, as one around a proportion near 0 or 1 can, shows
+// that the mean's error is far from normal.
+pub fn Interval.around_mean(
+  mean: Statistic,
+  critical: F64,
+  observations: [Observation],
+) -> Interval {
+  interval = Interval.around(mean, critical)
+  is_beyond_the_data = observations.all(one => one.value > interval.low)
+    or observations.all(one => one.value < interval.high)
+  Interval { ..interval, is_beyond_the_data }
+}
+
+// Grades a statistic, or fails if any of its numbers overflowed.
 pub fn report(
   design: Design,
   observations: [Observation],
@@ -48,8 +69,12 @@ pub fn report(
     result.degrees_of_freedom == design.clusters.size - design.strata.size
   }
 
-  Statistic { value, standard_error, effective_size } = statistic
-  Interval { low, high } = interval
+  claim if succeeds and Set.of(observations.map(one => one.cluster)).size < 5 {
+    result.grade == :unreliable
+  }
+
+  Statistic { value, standard_error, effective_size, is_total } = statistic
+  Interval { low, high, is_beyond_the_data } = interval
   if not (value.is_finite()
       and standard_error.is_finite()
       and low.is_finite()
@@ -62,6 +87,19 @@ pub fn report(
     panic("an interval holds its estimate")
   }
 
+  clusters = Set.of(observations.map(one => one.cluster))
+  strata = Set.of(clusters.map(number => copy design.clusters.key_at(number).stratum))
+  concerns = concerns_about(Evidence {
+    value,
+    standard_error,
+    effective_size,
+    is_total,
+    is_beyond_the_data,
+    records: observations.size,
+    clusters: clusters.size,
+    strata: strata.size,
+  })
+
   Estimate {
     value,
     standard_error,
@@ -70,5 +108,7 @@ pub fn report(
     degrees_of_freedom: design.degrees_of_freedom(),
     sample_size: observations.size,
     effective_size,
+    grade: grade_for(concerns),
+    concerns,
   }
 }

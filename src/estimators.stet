@@ -12,7 +12,7 @@ pub data Observation { cluster: Int, weight: F64, value: F64, denominator: F64 }
 // What a sample shares with all of its subgroups.
 pub data Plan { design: Design, method: Method, total_weight: F64 }
 
-pub data Statistic { value: F64, standard_error: F64, effective_size: F64? }
+pub data Statistic { value: F64, standard_error: F64, effective_size: F64?, is_total: Bool = false }
 
 pub fn total(plan: Plan, observations: [Observation]) -> Statistic {
   deviations = residual_deviations(plan.design, observations, one => one.value)
@@ -21,6 +21,7 @@ pub fn total(plan: Plan, observations: [Observation]) -> Statistic {
     value: weighted_sum(observations, one => one.value),
     standard_error,
     effective_size: effective_size(plan, observations, standard_error, one => one.value),
+    is_total: true,
   }
 }
 

@@ -26,9 +26,10 @@ pub fn woodruff(plan: Plan, observations: [Observation], share: F64, critical: F
   high = distribution.value_at(share + critical * above.standard_error)
   standard_error = if low == high { 0.0 } else { (high - low) / (2.0 * critical) }
   effective_size = [below, above].filter_map(side => side.effective_size).min()
+  margin = critical * max(below.standard_error, above.standard_error)
   Percentile {
     statistic: Statistic { value, standard_error, effective_size },
-    interval: Interval { low, high },
+    interval: Interval { low, high, is_beyond_the_data: margin > min(share, 1.0 - share) },
   }
 }
 

@@ -1,0 +1,61 @@
+// Grades how far an estimate and its error bar can be trusted.
+
+pub type Grade = reliable | caution | unreliable
+
+// A reason for a lower grade, with the best grade that it allows.
+pub table Concern      | grade: Grade | reason: Str {
+  few_records          | :unreliable  | "fewer than 30 records"
+  few_clusters         | :unreliable  | "records from fewer than 5 clusters"
+  no_variation         | :unreliable  | "no variation between clusters"
+  beyond_the_data      | :unreliable  | "the interval runs past the sampled values"
+  very_large_error     | :unreliable  | "standard error above 30% of the estimate"
+  large_error          | :caution     | "standard error above 15% of the estimate"
+  small_effective_size | :caution     | "effective size below 30"
+  few_comparisons      | :caution     | "its own clusters minus strata are fewer than 8"
+  tied_values          | :caution     | "both ends of the interval fall on one value"
+}
+
+pub data Evidence {
+  value: F64,
+  standard_error: F64,
+  effective_size: F64?,
+  is_total: Bool,
+  is_beyond_the_data: Bool,
+  // These count the records behind the estimate, and just the clusters and strata that hold them.
+  records: Size,
+  clusters: Size,
+  strata: Size,
+}
+
+// Lists the most serious first.
+pub fn concerns_about(evidence: Evidence) -> List<Concern> {
+  Concern.all.filter(concern => evidence.raises(concern))
+}
+
+pub fn grade_for(concerns: [Concern]) -> Grade {
+  claim (result == :reliable) == concerns.is_empty()
+
+  if concerns.is_empty() { return :reliable }
+  if concerns.any(concern => concern.grade == :unreliable) { :unreliable } else { :caution }
+}
+
+fn Evidence.raises(self, concern: Concern) -> Bool {
+  match concern {
+    :few_records => @records < 30
+    :few_clusters => @clusters < 5
+    :no_variation => @standard_error == 0.0 and @effective_size is none
+    :beyond_the_data => @is_beyond_the_data
+    :very_large_error => @has_error_above(0.3)
+    :large_error => @has_error_above(0.15) and not @has_error_above(0.3)
+
+    // A simple random sample knows the population's size exactly, so beside one even a precise
+    // total can have an effective size near 0.
+    :small_effective_size => not @is_total and @effective_size is some(size) and size.round() < 30.0
+    :few_comparisons => @clusters - @strata < 8
+
+    // Only a percentile can have an effective size and no error, since its shares still vary.
+    :tied_values => @standard_error == 0.0 and @effective_size is not none
+  }
+}
+
+fn Evidence.has_error_above(self, share: F64) -> Bool { @standard_error > share * @value.abs() }
