@@ -1,0 +1,189 @@
+// Compares the package with the textbook's formulas, written the slow way. The jackknife here
+// really does reweight every record and estimate again.
+
+import random
+import survey { Draw, Estimate, Method, Sample, SingleCluster }
+
+type Small = Int where 0 <= it <= 3
+
+data Record { stratum: Small, cluster: Small, weight: Small, y: i8, x: Small, is_member: Bool }
+
+type Question = total | mean | ratio | share_below(F64) | share_above(F64)
+
+data Model { records: List<Record>, single_cluster: SingleCluster, method: Method }
+
+// Returns the record's numerator and denominator, which are 0 outside the subgroup.
+fn Record.answer(self, question: Question) -> (F64, F64) {
+  if not @is_member { return (0.0, 0.0) }
+  y = F64(@y)
+  match question {
+    :total | :mean => (y, 1.0)
+    :ratio => (y, F64(@x + 1))
+    :share_below(limit) => (if y < limit { 1.0 } else { 0.0 }, 1.0)
+    :share_above(limit) => (if y > limit { 1.0 } else { 0.0 }, 1.0)
+  }
+}
+
+fn Model.strata(self) -> List<Small> { Set.of(@records.map(record => record.stratum)).keys() }
+
+fn Model.clusters_in(self, stratum: Int) -> List<Small> {
+  Set.of(@records.filter(record => record.stratum == stratum).map(record => record.cluster)).keys()
+}
+
+fn Model.cluster_count(self) -> Int { @strata().sum(stratum => @clusters_in(stratum).size) }
+
+fn Model.reweighted(self, question: Question, factor: fn(Record) -> F64) -> F64 {
+  top = @records.sum(record => factor(record) * F64(record.weight) * record.answer(question).0)
+  bottom = @records.sum(record => factor(record) * F64(record.weight) * record.answer(question).1)
+  if question is :total { top } else { top / bottom }
+}
+
+fn Model.value(self, question: Question) -> F64 { @reweighted(question, _ => 1.0) }
+
+// Adds up the linearized values of the chosen records.
+fn Model.score(self, question: Question, is_chosen: fn(Record) -> Bool) -> F64 {
+  value = @value(question)
+  bottom = @records.sum(record => F64(record.weight) * record.answer(question).1)
+  @records.filter(is_chosen).sum(record => {
+    (y, x) = record.answer(question)
+    F64(record.weight) * if question is :total { y } else { (y - value * x) / bottom }
+  })
+}
+
+// Returns one cluster's part of the variance.
+fn Model.contribution(self, question: Question, stratum: Int, cluster: Int) -> F64 {
+  is_alone = @clusters_in(stratum).size == 1
+  if is_alone and @single_cluster != :center { return 0.0 }
+
+  // A cluster that's alone is compared with the whole sample.
+  n = F64(if is_alone { @cluster_count() } else { @clusters_in(stratum).size })
+  factor = if is_alone { 1.0 } else { n / (n - 1.0) }
+  if @method == :linearization {
+    own = @score(question, record => record.stratum == stratum and record.cluster == cluster)
+    pool = @score(question, record => is_alone or record.stratum == stratum)
+    return factor * (own - pool / n).powi(2)
+  }
+
+  replicate = @reweighted(question, record => {
+    if record.stratum == stratum and record.cluster == cluster { return 0.0 }
+    if is_alone or record.stratum == stratum { n / (n - 1.0) } else { 1.0 }
+  })
+
+  factor * ((n - 1.0) / n * (replicate - @value(question))).powi(2)
+}
+
+fn Model.standard_error(self, question: Question) -> F64 {
+  variance = @strata()
+    .sum(stratum => @clusters_in(stratum).sum(cluster => @contribution(question, stratum, cluster)))
+  if @single_cluster != :average { return variance.sqrt() }
+  alone = @strata().count(stratum => @clusters_in(stratum).size == 1)
+  (variance + F64(alone) * variance / F64(@strata().size - alone)).sqrt()
+}
+
+fn Model.members(self) -> List<Record> {
+  @records.filter(record => record.is_member and record.weight > 0)
+}
+
+fn Model.quantile(self, share: F64) -> F64 {
+  values = @members().map(record => F64(record.y)).sorted()
+  values.first_where(value => 1.0 - @value(:share_above(value)) >= share - 1e-12)
+    else values[values.size - 1]
+}
+
+fn Model.sample(self) -> Sample<Record> {
+  Sample<Record>.new(
+    @records,
+    record => Draw {
+      stratum: "{record.stratum}",
+      cluster: "{record.cluster}",
+      weight: F64(record.weight),
+    },
+    @single_cluster,
+    @method,
+  )
+}
+
+fn Model.compare(self, question: Question, found: Estimate) {
+  expect found.value.is_near(@value(question), 1e-9)
+  expect found.standard_error.is_near(@standard_error(question), 1e-9)
+  expect found.degrees_of_freedom == @cluster_count() - @strata().size
+  expect found.sample_size == @members().size
+}
+
+// Student's t at 95%, for 1 to 12 degrees of freedom, from a printed table.
+const critical_values = [
+  12.706205, 4.302653, 3.182446, 2.776445, 2.570582, 2.446912, 2.364624, 2.306004, 2.262157,
+  2.228139, 2.200985, 2.178813,
+]
+
+fn Model.compare_percentile(self, share: F64, found: Estimate) {
+  critical = critical_values[@cluster_count() - @strata().size - 1]
+  value = @quantile(share)
+  expect found.value == value
+  expect found.low == @quantile(share - critical * @standard_error(:share_below(value)))
+  expect found.high == @quantile(share + critical * @standard_error(:share_above(value)))
+}
+
+fn Model.compare_everything(self) {
+  if @single_cluster == :refuse and @strata().any(stratum => @clusters_in(stratum).size == 1) {
+    expect @sample() fails :single_cluster(_)
+    return
+  }
+
+  if @cluster_count() == @strata().size {
+    expect @sample() fails :no_degrees_of_freedom
+    return
+  }
+
+  group = @sample().subgroup(record => record.is_member)
+  @compare(:total, group.total(record => F64(record.y)))
+  match Set.of(@members().map(record => (record.stratum, record.cluster))).size {
+    0 => { expect group.mean(record => F64(record.y)) fails :no_members }
+    1 => {
+      expect group.mean(record => F64(record.y)) fails :members_in_one_cluster(_)
+    }
+    else => {
+      @compare(:mean, group.mean(record => F64(record.y)))
+      @compare(:ratio, group.ratio(record => F64(record.y), record => F64(record.x + 1)))
+      for percent in [10.0, 50.0, 75.0] {
+        @compare_percentile(percent / 100.0, group.percentile(record => F64(record.y), percent))
+      }
+    }
+  }
+}
+
+test "small and odd samples agree with the model" (model: Model) { model.compare_everything() }
+
+test "fuller samples agree with the model" {
+  var rng = random.new(each(0..25))
+  records = List.filled_by(rng.between(8, 60), _ => Record {
+    stratum: rng.below(4),
+    cluster: rng.below(4),
+    weight: rng.below(4),
+    y: i8(rng.below(60) - 10),
+    x: rng.below(4),
+    is_member: rng.chance(0.7),
+  })
+
+  Model {
+    records,
+    single_cluster: each(SingleCluster.all),
+    method: each(Method.all),
+  }.compare_everything()
+}
+
+// Any refusal will do here. The package panics if an interval doesn't hold its estimate.
+test "no floats cause a panic" (rows: List<(Small, F64, F64, F64)>, method: Method) {
+  sample = Sample<(Small, F64, F64, F64)>.new(
+    rows,
+    row => Draw { cluster: "{row.0}", weight: row.1.abs() },
+    method: method,
+  ) catch _ {
+    return
+  }
+
+  _ = sample.total(row => row.2) catch _ {}
+  _ = sample.mean(row => row.2) catch _ {}
+  _ = sample.ratio(row => row.2, row => row.3) catch _ {}
+  _ = sample.percentile(row => row.2, 50.0) catch _ {}
+}
