@@ -1,0 +1,124 @@
+// Surveys a made-up population many times, to see whether 95% intervals hold the truth 95% of the
+// time. Unlike the model, this doesn't suppose that the formulas are the right ones.
+
+import random
+import survey { Draw, Estimate, Method, Sample }
+
+const districts = 4
+const schools_per_district = 200
+const surveys = 1000
+
+data Pupil { score: F64, hours: F64, is_boarder: Bool }
+data Interview { pupil: Pupil, draw: Draw }
+type School = List<Pupil>
+
+// Schools differ as much as their pupils do. Half of them have no boarders.
+fn population(edit rng: random.Rng) -> List<School> {
+  List.filled_by(districts * schools_per_district, school => {
+    level = 50.0 + 5.0 * F64(school / schools_per_district) + 10.0 * rng.normal()
+    List.filled_by(rng.between(10, 20), _ => Pupil {
+      score: level + 10.0 * rng.normal(),
+      hours: 1.0 + 4.0 * rng.float(),
+      is_boarder: school % 2 == 0 and rng.chance(0.15),
+    })
+  })
+}
+
+// Each district gets a different number of schools, so the weights differ too. There are 72 in
+// all, times `scale`.
+fn interview(schools: [School], scale: Int, edit rng: random.Rng) -> List<Interview> {
+  var interviews = List<Interview>()
+  for district in 0..districts {
+    visits = scale * (12 + 4 * district)
+    for visit in 0..visits {
+      draw = Draw {
+        stratum: "{district}",
+        cluster: "{visit}",
+        weight: F64(schools_per_district) / F64(visits),
+      }
+
+      school = schools[district * schools_per_district + rng.below(schools_per_district)]
+      for pupil in school { interviews.push(Interview { pupil, draw }) }
+    }
+  }
+
+  interviews
+}
+
+fn truths(pupils: [Pupil]) -> List<F64> {
+  scores = pupils.map(pupil => pupil.score).sorted()
+  total = scores.sum()
+  [
+    total,
+    total / F64(scores.size),
+    total / pupils.sum(pupil => pupil.hours),
+    scores[scores.size / 4],
+    scores[scores.size / 2],
+  ]
+}
+
+fn estimates(sample: Sample<Interview>) -> List<Estimate> {
+  [
+    sample.total(row => row.pupil.score),
+    sample.mean(row => row.pupil.score),
+    sample.ratio(row => row.pupil.score, row => row.pupil.hours),
+    sample.percentile(row => row.pupil.score, 25.0),
+    sample.percentile(row => row.pupil.score, 50.0),
+  ]
+}
+
+// Returns the share of surveys whose interval held the truth, for each statistic of all the pupils
+// and then for each of the boarders.
+fn coverage(
+  scale: Int,
+  analyze: fn(List<Interview>) -> Sample<Interview> fails survey.Problem,
+) -> List<F64> {
+  var rng = random.new(1)
+  schools = population(edit rng)
+  pupils = schools.flat_map(school => school)
+  expected = truths(pupils) + truths(pupils.filter(pupil => pupil.is_boarder))
+  var hits = List.filled(expected.size, 0)
+  for _ in 0..surveys {
+    sample = analyze(interview(schools, scale, edit rng))
+    boarders = sample.subgroup(row => row.pupil.is_boarder)
+    for i, found in estimates(sample) + estimates(boarders) {
+      if found.low <= expected[i] <= found.high { hits[i] += 1 }
+    }
+  }
+
+  hits.map(count => F64(count) / F64(surveys))
+}
+
+// Chance alone moves a share of 1,000 surveys by about 0.007.
+fn are_about(shares: [F64], expected: F64) -> Bool {
+  shares.all(share => share.is_near(expected, 0.025))
+}
+
+test "intervals from 288 schools hold the truth 95% of the time, for a subgroup too" {
+  set_time_limit(120s)
+  method = each(Method.all)
+  shares = coverage(4, rows => Sample<Interview>.new(rows, row => row.draw, method: method))
+  expect are_about(shares, 0.95)
+}
+
+test "intervals from 72 schools do too, but a small subgroup's fall a little short" {
+  set_time_limit(120s)
+  method = each(Method.all)
+  shares = coverage(1, rows => Sample<Interview>.new(rows, row => row.draw, method: method))
+  expect are_about(shares[..5], 0.95)
+
+  // Some 80 boarders come from under half of the schools, yet get all 68 degrees of freedom.
+  expect are_about(shares[5..], 0.935)
+}
+
+test "ignoring the schools makes the whole sample's intervals far too narrow" {
+  set_time_limit(120s)
+  shares = coverage(1, rows => Sample<Interview>.new(rows, row => Draw {
+    ..row.draw,
+    cluster: "{row.pupil.score}",
+  }))
+
+  [total, mean, ratio, quartile, median, ..] = shares else panic("there are five statistics")
+  expect [total, mean, quartile, median].all(share => share < 0.7)
+  expect ratio < 0.8  // Hours don't depend on the school, so the ratio is less clustered.
+}
