@@ -1,0 +1,45 @@
+// Runs every estimator on a million records, first in large clusters and then with a cluster for
+// each record, where a jackknife that summed the records again for each would never finish.
+
+import survey { Draw, Estimate, Method, Sample }
+
+const records = 1_000_000
+
+fn main() {
+  for cluster_size in [1000, 1] {
+    for method in Method.all {
+      started = Clock.monotonic()
+      check_estimates(cluster_size, method)
+      Console.print("clusters of {cluster_size}, {method.name}: {Clock.monotonic() - started}")
+    }
+  }
+}
+
+// The records are the numbers from 0 up, and each cluster is a run of them.
+fn check_estimates(cluster_size: Int, method: Method) {
+  sample = Sample<Int>.new(
+    List.filled_by(records, n => n),
+    n => Draw { cluster: "{n / cluster_size}", weight: 0.1 },
+    method: method,
+  )
+  clusters = F64(records / cluster_size)
+  error = F64(cluster_size) * ((clusters + 1.0) / 12.0).sqrt()
+  check("mean", sample.mean(n => F64(n)), 499_999.5, error, 1e-9)
+  check("total", sample.total(n => F64(n)), 499_999.5 * 1e5, error * 1e5, 1e-9)
+  check("ratio", sample.ratio(n => F64(n), _ => 2.0), 499_999.5 / 2.0, error / 2.0, 1e-9)
+
+  // The interval's ends are whole numbers, so this error can only be close.
+  median_error = 500_000.0 / (clusters - 1.0).sqrt()
+  check("median", sample.percentile(n => F64(n), 50.0), 499_999.0, median_error, 1e-3)
+
+  for _, tenth in sample.subgroups_by(n => n / 100_000) {
+    check("subgroup", tenth.total(_ => 1.0), 10_000.0, 30_000.0 / (clusters - 1.0).sqrt(), 1e-9)
+  }
+}
+
+fn check(name: Str, found: Estimate, value: F64, error: F64, error_tolerance: F64) {
+  if not (found.value.is_near(value, 1e-12 * value)
+      and found.standard_error.is_near(error, error_tolerance * error)) {
+    panic("{name} is {found.value} with error {found.standard_error}, not {value} with {error}")
+  }
+}
