@@ -134,6 +134,7 @@ test "a constant mean or ratio has no variation, however it rounds" {
   sample = sample_of(villages().map(row => Home { ..row, weight: row.goats / 7.0 }))
   constant = F64(each(1..30)) / 10.0
   expect sample.mean(_ => constant).standard_error == 0.0
+  expect not sample.mean(_ => constant).concerns.has(:beyond_the_data)
   expect sample.ratio(row => constant * row.people, row => row.people).standard_error == 0.0
 }
 

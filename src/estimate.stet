@@ -53,6 +53,9 @@ pub fn Interval.around_mean(
   observations: [Observation],
 ) -> Interval {
   interval = Interval.around(mean, critical)
+
+  // Rounding can put a constant's mean beside it.
+  if mean.standard_error == 0.0 { return interval }
   is_beyond_the_data = observations.all(one => one.value > interval.low)
     or observations.all(one => one.value < interval.high)
   Interval { ..interval, is_beyond_the_data }
