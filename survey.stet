@@ -44,22 +44,7 @@ pub fn Sample.new(
   single_cluster: SingleCluster = :refuse,
   method: Method = :linearization,
 ) -> Sample<Row> fails Problem {
-  var sampled = List<Cluster>(), weights = List<F64>()
-  for row, record in rows {
-    Draw { stratum, cluster, weight } = draw_of(record)
-    if not (weight.is_finite() and weight >= 0.0) { fail :bad_weight(row) }
-    sampled.push(Cluster { stratum, label: cluster })
-    weights.push(weight)
-  }
-
-  whole = Design.new(sampled, single_cluster)
-  var members = List<Member>()
-  for row, weight in weights {
-    cluster = whole.clusters.position(sampled[row]) else panic("the design has every cluster")
-    if weight > 0.0 { members.push(Member { row, cluster, weight }) }
-  }
-
-  plan = Plan { design: whole, method, total_weight: sum_of(members, member => member.weight) }
+  (plan, members) = enroll(rows.map(draw_of), single_cluster, method)
   Sample { rows: Frozen.of(rows), plan: Frozen.of(plan), members }
 }
 
@@ -67,6 +52,7 @@ pub fn Sample.new(
 // since finding no members in one is part of what could have turned out differently.
 pub fn Sample.subgroup(self, is_member: fn(Row) -> Bool) -> Sample<Row> {
   claim identical(result.plan, @plan)
+  claim identical(result.members, @members.filter(member => is_member(@rows[member.row])))
 
   @with_members(@members.filter(member => is_member(@rows[member.row])))
 }
@@ -152,6 +138,42 @@ pub fn Sample.percentile(
   observations = @observe(value_of, _ => 1.0)
   found = percentiles.woodruff(@plan, observations, percent / 100.0, critical)
   report(@plan.design, observations, found.statistic, found.interval)
+}
+
+fn enroll(draws: [Draw], single_cluster: SingleCluster, method: Method) -> (Plan, List<Member>)
+    fails Problem {
+  claim if draws.any(draw => draw.weight < 0.0 or not draw.weight.is_finite()) {
+    fails :bad_weight(_)
+  }
+
+  // Even a record with no weight puts its cluster in the design.
+  claim if succeeds {
+    every draw in draws {
+      result.0.design.clusters.has(Cluster { stratum: draw.stratum, label: draw.cluster })
+    }
+  }
+
+  claim if succeeds and single_cluster == :refuse {
+    every draw in draws {
+      any other in draws {
+        other.stratum == draw.stratum and other.cluster != draw.cluster
+      }
+    }
+  }
+
+  if draws.find_where(draw => not (draw.weight.is_finite() and draw.weight >= 0.0)) is some(row) {
+    fail :bad_weight(row)
+  }
+
+  sampled = draws.map(draw => Cluster { stratum: draw.stratum, label: draw.cluster })
+  whole = Design.new(sampled, single_cluster)
+  var members = List<Member>()
+  for row, draw in draws {
+    cluster = whole.clusters.position(sampled[row]) else panic("the design has every cluster")
+    if draw.weight > 0.0 { members.push(Member { row, cluster, weight: draw.weight }) }
+  }
+
+  (Plan { design: whole, method, total_weight: sum_of(members, member => member.weight) }, members)
 }
 
 fn Sample.with_members(self, take members: List<Member>) -> Sample<Row> {
