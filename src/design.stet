@@ -124,16 +124,6 @@ proof fn partners_share_a_list(
   claim strata.has(cluster.stratum)
   claim has_partner(sampled, cluster) == (strata[cluster.stratum].size > 1)
 
-  prove distinct.has(cluster)
-  prove strata.has(cluster.stratum)
-
   numbers = strata[cluster.stratum]
-  if numbers.size > 1 {
-    prove distinct[numbers[0]] != distinct[numbers[1]]
-    prove sampled.has(distinct[numbers[0]]) and sampled.has(distinct[numbers[1]])
-  } else {
-    prove every other in distinct {
-      if other.stratum == cluster.stratum { other == distinct[numbers[0]] }
-    }
-  }
+  if numbers.size > 1 { prove distinct[numbers[0]] != distinct[numbers[1]] }
 }
