@@ -148,17 +148,21 @@ fn enroll(draws: [Draw], single_cluster: SingleCluster, method: Method) -> (Plan
 
   // Even a record with no weight puts its cluster in the design.
   claim if succeeds {
-    every draw in draws {
-      result.0.design.clusters.has(Cluster { stratum: draw.stratum, label: draw.cluster })
+    every cluster: Cluster {
+      result.0.design.clusters.has(cluster) == any draw in draws {
+        draw.stratum == cluster.stratum and draw.cluster == cluster.label
+      }
     }
   }
 
   claim if succeeds and single_cluster == :refuse {
-    every draw in draws {
-      any other in draws {
-        other.stratum == draw.stratum and other.cluster != draw.cluster
-      }
-    }
+    every draw in draws { shares_its_stratum(draws, draw) }
+  }
+
+  claim if draws.all(draw => draw.weight >= 0.0 and draw.weight.is_finite())
+      and any draw in draws { shares_its_stratum(draws, draw) } {
+    succeeds
+      or (single_cluster == :refuse and any draw in draws { not shares_its_stratum(draws, draw) })
   }
 
   if draws.find_where(draw => not (draw.weight.is_finite() and draw.weight >= 0.0)) is some(row) {
@@ -174,6 +178,12 @@ fn enroll(draws: [Draw], single_cluster: SingleCluster, method: Method) -> (Plan
   }
 
   (Plan { design: whole, method, total_weight: sum_of(members, member => member.weight) }, members)
+}
+
+spec fn shares_its_stratum(draws: [Draw], draw: Draw) -> Bool {
+  any other in draws {
+    other.stratum == draw.stratum and other.cluster != draw.cluster
+  }
 }
 
 fn Sample.with_members(self, take members: List<Member>) -> Sample<Row> {
