@@ -335,3 +335,54 @@ test "a median among many ties calls for caution" {
   median = simple_sample(299).percentile(row => (row.goats / 100.0).floor(), 50.0)
   expect median.value == 1.0 and median.concerns == [:tied_values]
 }
+
+// Takes pairs of a count and an age. Each pupil is a cluster, with a weight of 1.
+fn pupils(counts: [(Size, F64)], method: Method) -> Sample<(Int, F64)> {
+  ages = counts.flat_map(((count, age)) => List.filled(count, age))
+  Sample<(Int, F64)>.new(
+    List.filled_by(ages.size, i => (i, ages[i])),
+    row => Draw { cluster: "{row.0}", weight: 1.0 },
+    method: method,
+  )
+}
+
+fn summary(found: Estimate) -> Text {
+  concerns = found.concerns.map(concern => concern.name)
+  "{found.value} ({found.low} to {found.high}) {([found.grade.name] + concerns).join(" ")}"
+}
+
+test "a high percentile is reliable if it stops short of the largest value" {
+  sample = pupils([(20, 9.0), (80, 10.0), (92, 11.0), (6, 12.0), (2, 13.0)], each(Method.all))
+  age = sample.percentile(row => row.1, 95.0)
+  expect age.standard_error.is_near(0.253555, 1e-6)
+  expect summary(age) == "11 (11 to 12) reliable"
+}
+
+test "a low percentile is reliable if it stops short of the smallest value" {
+  sample = pupils([(2, 7.0), (6, 8.0), (92, 9.0), (80, 10.0), (20, 11.0)], each(Method.all))
+  expect summary(sample.percentile(row => row.1, 5.0)) == "9 (8 to 9) reliable"
+}
+
+test "ties just short of the largest value only call for caution" {
+  sample = pupils([(20, 9.0), (80, 10.0), (98, 11.0), (2, 12.0)], each(Method.all))
+  expect summary(sample.percentile(row => row.1, 95.0)) == "11 (11 to 11) caution tied_values"
+}
+
+test "a limit can fall on the smallest value without running past it" {
+  sample = pupils([(89, 10.0), (10, 11.0), (1, 12.0)], each(Method.all))
+  expect summary(sample.percentile(row => row.1, 95.0)) == "11 (10 to 11) reliable"
+}
+
+test "a subgroup's percentile runs past its own values, whatever others were sampled" {
+  sample = pupils([(20, 9.0), (80, 10.0), (92, 11.0), (6, 12.0), (2, 13.0)], each(Method.all))
+  age = sample.subgroup(row => row.1 < 13.0).percentile(row => row.1, 95.0)
+  expect summary(age) == "11 (11 to 12) unreliable beyond_the_data"
+}
+
+test "a percentile that had to stop at either end of the values is unreliable" {
+  sample = pupils(List.filled_by(100, i => (Size(1), F64(1001 + i))), each(Method.all))
+  (percent, interval) =
+    each((2.0, "1002 (1001 to 1005)"), (98.0, "1098 (1095 to 1100)"), (99.9, "1100 (1098 to 1100)"))
+  expect summary(sample.percentile(row => row.1, percent))
+    == "{interval} unreliable beyond_the_data"
+}
