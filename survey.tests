@@ -386,3 +386,12 @@ test "a percentile that had to stop at either end of the values is unreliable" {
   expect summary(sample.percentile(row => row.1, percent))
     == "{interval} unreliable beyond_the_data"
 }
+
+test "a margin that only equals the percent doesn't run past the values, however it rounds" {
+  // At 80%, t is 4/3 of the root of 2 and the share's error is 3/16 of it, so the margin is 50.
+  homes = [home("a1", 0.0, 0.0), home("a2", 1.0, 2.0), home("b1", 3.0, 1.0), home("b2", 0.0, 0.0)]
+  sample = sample_of(homes)
+  sign = each(1.0, -1.0)
+  expect not sample.percentile(row => sign * row.goats, 50.0, 0.8).concerns.has(:beyond_the_data)
+  expect sample.percentile(row => sign * row.goats, 50.0, 0.800001).concerns.has(:beyond_the_data)
+}

@@ -40,6 +40,11 @@ pub fn critical_value(design: Design, confidence: F64) -> F64 fails Problem {
 
 pub data Interval { low: F64, high: F64, is_beyond_the_data: Bool = false }
 
+// Whether the interval lies strictly between the smallest sampled value and the largest.
+pub spec fn Interval.is_inside(self, observations: [Observation]) -> Bool {
+  observations.any(one => one.value < @low) and observations.any(one => one.value > @high)
+}
+
 pub fn Interval.around(statistic: Statistic, critical: F64) -> Interval {
   margin = critical * statistic.standard_error
   Interval { low: statistic.value - margin, high: statistic.value + margin }
@@ -68,6 +73,17 @@ pub fn report(
   statistic: Statistic,
   interval: Interval,
 ) -> Estimate fails Problem {
+  // Whatever the statistic, nobody is told that it runs past values that it never reaches.
+  proved require if interval.is_beyond_the_data { not interval.is_inside(observations) }
+
+  claim if succeeds {
+    result.low == interval.low
+      and result.high == interval.high
+      and result.concerns.has(:beyond_the_data) == interval.is_beyond_the_data
+  }
+
+  claim if succeeds and interval.is_beyond_the_data { result.grade == :unreliable }
+
   claim if succeeds {
     result.degrees_of_freedom == design.clusters.size - design.strata.size
   }

@@ -12,6 +12,10 @@ pub data Percentile { statistic: Statistic, interval: Interval }
 // `share` is the percentile as a fraction, and `critical` is the interval's critical value.
 pub fn woodruff(plan: Plan, observations: [Observation], share: F64, critical: F64) -> Percentile
     fails Problem {
+  claim if succeeds and result.interval.is_beyond_the_data {
+    not result.interval.is_inside(observations)
+  }
+
   distribution = Distribution.new(observations)
   value = distribution.value_at(share)
 

@@ -110,18 +110,44 @@ fn Model.compare(self, question: Question, found: Estimate) {
   expect found.sample_size == @members().size
 }
 
-// Student's t at 95%, for 1 to 12 degrees of freedom, from a printed table.
-const critical_values = [
-  12.706205, 4.302653, 3.182446, 2.776445, 2.570582, 2.446912, 2.364624, 2.306004, 2.262157,
-  2.228139, 2.200985, 2.178813,
+// Student's t for 1 to 12 degrees of freedom, from mpmath.
+const t_at_95 = [
+  12.706204736174705, 4.302652729749464, 3.1824463052837095, 2.7764451051977943, 2.5705818356363155,
+  2.44691185114497, 2.3646242515927853, 2.3060041352041667, 2.2621571627982053, 2.228138851986275,
+  2.2009851600916397, 2.178812829667229,
 ]
 
-fn Model.compare_percentile(self, share: F64, found: Estimate) {
-  critical = critical_values[@cluster_count() - @strata().size - 1]
+const t_at_80 = [
+  3.0776835371752536, 1.8856180831641267, 1.6377443536962102, 1.5332062740589438, 1.475884048824481,
+  1.4397557472651483, 1.4149239276505086, 1.3968153097438647, 1.3830287383966322,
+  1.3721836411103356, 1.3634303180205407, 1.3562173340232053,
+]
+
+// Whether one share is more than another, and not just by rounding.
+fn exceeds(share: F64, other: F64) -> Bool { share > other + 1e-12 }
+
+fn Model.compare_percentile(self, share: F64, critical: F64, found: Estimate) {
   value = @quantile(share)
+  lower_margin = critical * @standard_error(:share_below(value))
+  upper_margin = critical * @standard_error(:share_above(value))
   expect found.value == value
-  expect found.low == @quantile(share - critical * @standard_error(:share_below(value)))
-  expect found.high == @quantile(share + critical * @standard_error(:share_above(value)))
+  expect found.low == @quantile(share - lower_margin)
+  expect found.high == @quantile(share + upper_margin)
+
+  values = @members().map(record => F64(record.y)).sorted()
+  (smallest, largest) = (values[0], values[values.size - 1])
+  is_beyond = found.concerns.has(:beyond_the_data)
+
+  // Whatever the rule is, it mustn't give a false reason, or pass an interval that was cut short.
+  if smallest < found.low and found.high < largest { expect not is_beyond }
+  if exceeds(0.0, share - lower_margin) or exceeds(share + upper_margin, 1.0) {
+    expect is_beyond and found.grade == :unreliable
+  }
+
+  margin = max(lower_margin, upper_margin)
+  runs_below = found.low == smallest and exceeds(margin, share)
+  runs_above = found.high == largest and exceeds(margin, 1.0 - share)
+  expect is_beyond == (runs_below or runs_above)
 }
 
 fn Model.compare_everything(self) {
@@ -145,8 +171,12 @@ fn Model.compare_everything(self) {
     else => {
       @compare(:mean, group.mean(record => F64(record.y)))
       @compare(:ratio, group.ratio(record => F64(record.y), record => F64(record.x + 1)))
-      for percent in [10.0, 50.0, 75.0] {
-        @compare_percentile(percent / 100.0, group.percentile(record => F64(record.y), percent))
+      for (confidence, critical_values) in [(0.95, t_at_95), (0.8, t_at_80)] {
+        critical = critical_values[@cluster_count() - @strata().size - 1]
+        for percent in [10.0, 50.0, 75.0, 95.0] {
+          found = group.percentile(record => F64(record.y), percent, confidence)
+          @compare_percentile(percent / 100.0, critical, found)
+        }
       }
     }
   }
@@ -170,6 +200,21 @@ test "fuller samples agree with the model" {
     single_cluster: each(SingleCluster.all),
     method: each(Method.all),
   }.compare_everything()
+}
+
+// Ties make a percentile's two margins differ, and the rare values put its limits near the ends.
+test "samples of a few whole numbers, such as ages, agree with the model" {
+  var rng = random.new(each(0..100))
+  records = List.filled_by(rng.between(30, 120), _ => Record {
+    stratum: rng.below(2),
+    cluster: rng.below(4),
+    weight: rng.below(4),
+    y: i8(if rng.chance(0.2) { rng.between(8, 13) } else { rng.between(10, 11) }),
+    x: 0,
+    is_member: rng.chance(0.7),
+  })
+
+  Model { records, single_cluster: :center, method: each(Method.all) }.compare_everything()
 }
 
 // Any refusal will do here. The package panics if an interval doesn't hold its estimate.
