@@ -12,6 +12,8 @@
 4. A stratum with one sampled cluster is refused, unless I chose how to handle it.
 5. I get finite numbers, and an interval that holds its estimate, or else a reason why not. No bad record is skipped silently.
 6. An estimate from a handful of records or clusters, or with an error bar of no width, is never called reliable.
+7. I'm never told that an interval runs past my sampled values when it lies strictly between the smallest and the largest.
+8. A percentile whose interval had to stop at the end of my data is unreliable.
 
 ## Other rules
 - Labels are compared exactly, so "North" and "north " are two strata.
@@ -20,5 +22,6 @@
 - A standard error that rounding could account for (about 1e-15 of the weighted values' magnitude) is reported as 0.
 - The jackknife measures each change from the whole sample's estimate, and not from the average of the replicates.
 - A percentile's lower limit uses the error of the share strictly below it, and its upper limit that of the share strictly above.
+- For `beyond_the_data`, a margin that's within rounding of its threshold (1e-12 of itself) counts as equal to it, and so not as more.
 - An effective size compares with a simple random sample of the whole population, drawn with replacement, that's expected to hold as many members. A percentile has the smaller of its two shares' effective sizes.
 - A ratio's sample size and grade leave out the records whose numerator and denominator are both 0.

@@ -30,10 +30,15 @@ pub fn woodruff(plan: Plan, observations: [Observation], share: F64, critical: F
   high = distribution.value_at(share + critical * above.standard_error)
   standard_error = if low == high { 0.0 } else { (high - low) / (2.0 * critical) }
   effective_size = [below, above].filter_map(side => side.effective_size).min()
-  margin = critical * max(below.standard_error, above.standard_error)
+
+  // Among ties, a wide margin can leave both limits well inside the data, so it only counts at an
+  // end that the interval reaches. The allowance keeps rounding from turning "equal" into "more".
+  margin = critical * max(below.standard_error, above.standard_error) * (1.0 - 1e-12)
+  is_beyond_the_data = (low == distribution.smallest() and margin > share)
+    or (high == distribution.largest() and margin > 1.0 - share)
   Percentile {
     statistic: Statistic { value, standard_error, effective_size },
-    interval: Interval { low, high, is_beyond_the_data: margin > min(share, 1.0 - share) },
+    interval: Interval { low, high, is_beyond_the_data },
   }
 }
 
@@ -49,6 +54,9 @@ type Distribution { steps: List<Step> } where steps.size > 0
 type Step { value: F64, weight: F64 }
 
 fn Distribution.new(observations: [Observation]) -> Distribution fails Problem {
+  claim if succeeds { not observations.any(one => one.value < result.smallest()) }
+  claim if succeeds { not observations.any(one => one.value > result.largest()) }
+
   if observations.is_empty() { fail :no_members }
   var steps = observations.map(one => Step { value: one.value, weight: one.weight })
   steps.sort_by(step => step.value)
@@ -60,6 +68,10 @@ fn Distribution.new(observations: [Observation]) -> Distribution fails Problem {
 
   Distribution { steps }
 }
+
+fn Distribution.smallest(self) -> F64 { @steps[0].value }
+
+fn Distribution.largest(self) -> F64 { @steps[@steps.size - 1].value }
 
 // Returns the least value that has this share of the weight at or below it. An interval's end can
 // have a share outside 0 to 1, and then gets the smallest or the largest value.
