@@ -1,14 +1,12 @@
 # Notes
 
 ## Open questions
-- **Should a subgroup have fewer degrees of freedom?** SPEC.md says clusters minus strata, and that a subgroup keeps every cluster, so it gets the whole design's. Some packages count only the clusters that hold members, which gives wider intervals. Here that count lowers the grade instead. In simulation, 95% intervals for about 80 members in 30 of 72 clusters held the truth about 93% of the time.
-- **What earns each reliability grade?** SPEC.md gives no scale, so the limits are ours, modeled on those that statistical agencies use.
-- **Is a finite population correction wanted?** SPEC.md's input has no population sizes, so there is none. Errors are on the wide side where most of a stratum's clusters were sampled.
+None.
 
 ## Rules that must always hold
 1. My error bars come from the variation between clusters within strata, by the method that I chose.
 2. My degrees of freedom are the sampled clusters minus the strata.
-3. My subgroup keeps every cluster of the design, even those where it has no members.
+3. My subgroup keeps every cluster of the design, even those where it has no members, and has the whole design's degrees of freedom.
 4. A stratum with one sampled cluster is refused, unless I chose how to handle it.
 5. I get finite numbers, and an interval that holds its estimate, or else a reason why not. No bad record is skipped silently.
 6. An estimate from a handful of records or clusters, or with an error bar of no width, is never called reliable.
