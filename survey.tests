@@ -395,3 +395,20 @@ test "a margin that only equals the percent doesn't run past the values, however
   expect not sample.percentile(row => sign * row.goats, 50.0, 0.8).concerns.has(:beyond_the_data)
   expect sample.percentile(row => sign * row.goats, 50.0, 0.800001).concerns.has(:beyond_the_data)
 }
+
+test "an interval that rounds to a single point isn't reliable, though it has a standard error" {
+  sample = pupils(List.filled_by(100, i => (Size(1), F64(1001 + i))), each(Method.all))
+  confidence = each(1e-17, 1e-15)
+  mean = sample.mean(row => row.1, confidence)
+  expect mean.standard_error.is_near(2.901149, 1e-6)
+  expect summary(mean) == "1050.5 (1050.5 to 1050.5) caution tied_values"
+  expect sample.total(row => row.1, confidence).concerns == [:tied_values]
+  expect sample.ratio(row => row.1, _ => 2.0, confidence).concerns == [:tied_values]
+  expect sample.percentile(row => row.1, 50.0, confidence).concerns == [:tied_values]
+}
+
+test "a large offset can round an interval to a point too" {
+  sample = simple_sample(100)
+  expect sample.mean(row => row.goats + 1e15, confidence: 0.01).concerns == [:tied_values]
+  expect sample.mean(row => row.goats + 1e15, confidence: 0.1).grade == :reliable
+}

@@ -29,6 +29,7 @@ pub type Estimate {
   claim (@grade == :reliable) == @concerns.is_empty()
   claim if @sample_size < 30 { @grade == :unreliable }
   claim if @grade == :reliable { 0.0 < @standard_error <= 0.15 * @value.abs() }
+  claim if @grade == :reliable { @low < @high }
 
 pub Estimate is Equal
 
@@ -113,6 +114,7 @@ pub fn report(
     standard_error,
     effective_size,
     is_total,
+    has_width: low < high,
     is_beyond_the_data,
     records: observations.size,
     clusters: clusters.size,

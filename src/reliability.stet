@@ -20,6 +20,8 @@ pub data Evidence {
   standard_error: F64,
   effective_size: F64?,
   is_total: Bool,
+  // Whether the interval's two ends differ.
+  has_width: Bool,
   is_beyond_the_data: Bool,
   // These count the records behind the estimate, and just the clusters and strata that hold them.
   records: Size,
@@ -43,7 +45,7 @@ fn Evidence.raises(self, concern: Concern) -> Bool {
   match concern {
     :few_records => @records < 30
     :few_clusters => @clusters < 5
-    :no_variation => @standard_error == 0.0 and @effective_size is none
+    :no_variation => @has_no_variation()
     :beyond_the_data => @is_beyond_the_data
     :very_large_error => @has_error_above(0.3)
     :large_error => @has_error_above(0.15) and not @has_error_above(0.3)
@@ -53,9 +55,12 @@ fn Evidence.raises(self, concern: Concern) -> Bool {
     :small_effective_size => not @is_total and @effective_size is some(size) and size.round() < 30.0
     :few_comparisons => @clusters - @strata < 8
 
-    // Only a percentile can have an effective size and no error, since its shares still vary.
-    :tied_values => @standard_error == 0.0 and @effective_size is not none
+    // Ties can do this to a percentile, and rounding to any estimate whose margin is tiny.
+    :tied_values => (@standard_error == 0.0 or not @has_width) and not @has_no_variation()
   }
 }
+
+// A percentile among ties has no error either, but its shares vary, so it has an effective size.
+fn Evidence.has_no_variation(self) -> Bool { @standard_error == 0.0 and @effective_size is none }
 
 fn Evidence.has_error_above(self, share: F64) -> Bool { @standard_error > share * @value.abs() }

@@ -4,6 +4,7 @@ const sound = Evidence {
   standard_error: 15.0,
   effective_size: 29.5,
   is_total: false,
+  has_width: true,
   is_beyond_the_data: false,
   records: 30,
   clusters: 9,
@@ -40,4 +41,10 @@ test "an error bar with no width is never reliable" {
   exact = Evidence { ..sound, standard_error: 0.0 }
   expect verdict(exact) == "caution: tied_values"
   expect verdict(Evidence { ..exact, effective_size: none }) == "unreliable: no_variation"
+
+  point = Evidence { ..sound, has_width: false }
+  expect verdict(point) == "caution: tied_values"
+  expect verdict(Evidence { ..point, effective_size: none }) == "caution: tied_values"
+  expect verdict(Evidence { ..point, standard_error: 0.0, effective_size: none })
+    == "unreliable: no_variation"
 }
