@@ -2,7 +2,7 @@
 // really does reweight every record and estimate again.
 
 import random
-import survey { Draw, Estimate, Method, Sample, SingleCluster }
+import survey { Concern, Draw, Estimate, Method, Sample, SingleCluster }
 
 type Small = Int where 0 <= it <= 3
 
@@ -40,14 +40,20 @@ fn Model.reweighted(self, question: Question, factor: fn(Record) -> F64) -> F64 
 
 fn Model.value(self, question: Question) -> F64 { @reweighted(question, _ => 1.0) }
 
-// Adds up the linearized values of the chosen records.
-fn Model.score(self, question: Question, is_chosen: fn(Record) -> Bool) -> F64 {
+// Returns each record's first-order effect on the estimate, for each unit of its weight.
+fn Model.linearized(self, question: Question) -> List<(Record, F64)> {
   value = @value(question)
   bottom = @records.sum(record => F64(record.weight) * record.answer(question).1)
-  @records.filter(is_chosen).sum(record => {
+  @records.map(record => {
     (y, x) = record.answer(question)
-    F64(record.weight) * if question is :total { y } else { (y - value * x) / bottom }
+    (record, if question is :total { y } else { (y - value * x) / bottom })
   })
+}
+
+// Adds up the linearized values of the chosen records.
+fn Model.score(self, question: Question, is_chosen: fn(Record) -> Bool) -> F64 {
+  @linearized(question)
+    .sum(((record, z)) => if is_chosen(record) { F64(record.weight) * z } else { 0.0 })
 }
 
 // Returns one cluster's part of the variance.
@@ -84,8 +90,25 @@ fn Model.members(self) -> List<Record> {
   @records.filter(record => record.is_member and record.weight > 0)
 }
 
+fn Model.values(self) -> List<F64> { @members().map(record => F64(record.y)).sorted() }
+
+// Divides the number of members by the design effect. That compares the variance with a simple
+// random sample's, which draws from the whole population until it can expect as many members.
+fn Model.effective_size(self, question: Question) -> F64? {
+  members = @members()
+  error = @standard_error(question)
+  if error < 1e-9 or members.size < 2 { return none }
+
+  population = F64(@records.sum(record => record.weight))
+  draws = F64(members.size) * population / F64(members.sum(record => record.weight))
+  average = @score(question, _ => true) / population
+  squares = @linearized(question).sum(((record, z)) => F64(record.weight) * (z - average).powi(2))
+  simple_variance = population * squares / (draws - 1.0)
+  F64(members.size) * simple_variance / error.powi(2)
+}
+
 fn Model.quantile(self, share: F64) -> F64 {
-  values = @members().map(record => F64(record.y)).sorted()
+  values = @values()
   values.first_where(value => 1.0 - @value(:share_above(value)) >= share - 1e-12)
     else values[values.size - 1]
 }
@@ -103,11 +126,66 @@ fn Model.sample(self) -> Sample<Record> {
   )
 }
 
-fn Model.compare(self, question: Question, found: Estimate) {
-  expect found.value.is_near(@value(question), 1e-9)
-  expect found.standard_error.is_near(@standard_error(question), 1e-9)
+fn Model.compare_sizes(self, effective_size: F64?, found: Estimate) {
   expect found.degrees_of_freedom == @cluster_count() - @strata().size
   expect found.sample_size == @members().size
+  match effective_size {
+    some(expected) => {
+      expect found.effective_size is some(size) and size.is_near(expected, 1e-9 * (1.0 + expected))
+    }
+    none => { expect found.effective_size is none }
+  }
+}
+
+// Applies the README's table of concerns. It reads the package's own numbers, once they've been
+// compared, so that a number on a threshold can't round one way there and the other way here.
+fn Model.compare_grade(self, found: Estimate, is_total: Bool, varies: Bool, is_beyond: Bool) {
+  members = @members()
+  clusters = Set.of(members.map(record => (record.stratum, record.cluster))).size
+  strata = Set.of(members.map(record => record.stratum)).size
+  (error, magnitude) = (found.standard_error, found.value.abs())
+
+  serious: List<(Concern, Bool)> = [
+    (:few_records, members.size < 30),
+    (:few_clusters, clusters < 5),
+    (:no_variation, not varies),
+    (:beyond_the_data, is_beyond),
+    (:very_large_error, error > 0.3 * magnitude),
+  ]
+
+  mild: List<(Concern, Bool)> = [
+    (:large_error, 0.15 * magnitude < error <= 0.3 * magnitude),
+    (:small_effective_size, not is_total and found.effective_size is some(size) and size < 29.5),
+    (:few_comparisons, clusters - strata < 8),
+    (:tied_values, varies and found.low == found.high),
+  ]
+
+  expect found.concerns == (serious + mild).filter(row => row.1).map(row => row.0)
+  expect found.grade
+    == if serious.any(row => row.1) {
+      :unreliable
+    } else if mild.any(row => row.1) {
+      :caution
+    } else {
+      :reliable
+    }
+}
+
+// Compares every field of a total, a mean or a ratio.
+fn Model.compare(self, question: Question, critical: F64, found: Estimate) {
+  value = @value(question)
+  error = @standard_error(question)
+  expect found.value.is_near(value, 1e-9)
+  expect found.standard_error.is_near(error, 1e-9)
+  expect found.low.is_near(value - critical * error, 1e-9 * (1.0 + error))
+  expect found.high.is_near(value + critical * error, 1e-9 * (1.0 + error))
+  @compare_sizes(@effective_size(question), found)
+
+  values = @values()
+  varies = error >= 1e-9
+  is_beyond =
+    question is :mean and varies and (found.low < values[0] or found.high > values[values.size - 1])
+  @compare_grade(found, question is :total, varies, is_beyond)
 }
 
 // Student's t for 1 to 12 degrees of freedom, from mpmath.
@@ -123,6 +201,12 @@ const t_at_80 = [
   1.3721836411103356, 1.3634303180205407, 1.3562173340232053,
 ]
 
+// Returns each confidence level that's tried, with its critical value.
+fn Model.levels(self) -> List<(F64, F64)> {
+  index = @cluster_count() - @strata().size - 1
+  [(0.95, t_at_95[index]), (0.8, t_at_80[index])]
+}
+
 // Whether one share is more than another, and not just by rounding.
 fn exceeds(share: F64, other: F64) -> Bool { share > other + 1e-12 }
 
@@ -133,8 +217,12 @@ fn Model.compare_percentile(self, share: F64, critical: F64, found: Estimate) {
   expect found.value == value
   expect found.low == @quantile(share - lower_margin)
   expect found.high == @quantile(share + upper_margin)
+  expect found.standard_error.is_near((found.high - found.low) / (2.0 * critical), 1e-9)
 
-  values = @members().map(record => F64(record.y)).sorted()
+  shares = [Question.share_below(value), :share_above(value)]
+  @compare_sizes(shares.filter_map(question => @effective_size(question)).min(), found)
+
+  values = @values()
   (smallest, largest) = (values[0], values[values.size - 1])
   is_beyond = found.concerns.has(:beyond_the_data)
 
@@ -147,7 +235,7 @@ fn Model.compare_percentile(self, share: F64, critical: F64, found: Estimate) {
   margin = max(lower_margin, upper_margin)
   runs_below = found.low == smallest and exceeds(margin, share)
   runs_above = found.high == largest and exceeds(margin, 1.0 - share)
-  expect is_beyond == (runs_below or runs_above)
+  @compare_grade(found, false, margin >= 1e-9, runs_below or runs_above)
 }
 
 fn Model.compare_everything(self) {
@@ -162,17 +250,23 @@ fn Model.compare_everything(self) {
   }
 
   group = @sample().subgroup(record => record.is_member)
-  @compare(:total, group.total(record => F64(record.y)))
+  for (confidence, critical) in @levels() {
+    @compare(:total, critical, group.total(record => F64(record.y), confidence))
+  }
+
   match Set.of(@members().map(record => (record.stratum, record.cluster))).size {
     0 => { expect group.mean(record => F64(record.y)) fails :no_members }
     1 => {
       expect group.mean(record => F64(record.y)) fails :members_in_one_cluster(_)
     }
     else => {
-      @compare(:mean, group.mean(record => F64(record.y)))
-      @compare(:ratio, group.ratio(record => F64(record.y), record => F64(record.x + 1)))
-      for (confidence, critical_values) in [(0.95, t_at_95), (0.8, t_at_80)] {
-        critical = critical_values[@cluster_count() - @strata().size - 1]
+      for (confidence, critical) in @levels() {
+        @compare(:mean, critical, group.mean(record => F64(record.y), confidence))
+        @compare(
+          :ratio,
+          critical,
+          group.ratio(record => F64(record.y), record => F64(record.x + 1), confidence),
+        )
         for percent in [10.0, 50.0, 75.0, 95.0] {
           found = group.percentile(record => F64(record.y), percent, confidence)
           @compare_percentile(percent / 100.0, critical, found)
@@ -215,6 +309,22 @@ test "samples of a few whole numbers, such as ages, agree with the model" {
   })
 
   Model { records, single_cluster: :center, method: each(Method.all) }.compare_everything()
+}
+
+// These fall on both sides of each limit in the README's table of concerns.
+test "samples that come close to being reliable agree with the model" (seed: u64, method: Method) {
+  var rng = random.new(seed)
+  (strata, level) = (rng.between(1, 4), rng.below(40))
+  records = List.filled_by(rng.between(30, 100), _ => Record {
+    stratum: rng.below(strata),
+    cluster: rng.below(4),
+    weight: rng.below(4),
+    y: i8(level + rng.between(-20, 20)),
+    x: rng.below(4),
+    is_member: rng.chance(0.9),
+  })
+
+  Model { records, single_cluster: :average, method }.compare_everything()
 }
 
 // Any refusal will do here. The package panics if an interval doesn't hold its estimate.
