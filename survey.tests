@@ -124,6 +124,29 @@ test "a ratio needs a denominator" {
   expect sample.ratio(row => row.goats, _ => 2e307) fails :overflow
 }
 
+// Each of 100 villages has three homes, whose people are 1, 2 and -3. With a weight of 0.1, those
+// add up to -3e-17.
+fn canceling_homes() -> List<Home> {
+  List.filled_by(300, i => home("a{i / 3}", 0.1, F64(10 + i % 7), [1.0, 2.0, -3.0][i % 3]))
+}
+
+test "a denominator that only rounding keeps from zero is refused" {
+  sample = sample_of(canceling_homes(), method: each(Method.all))
+  expect sample.ratio(row => row.goats, row => row.people) fails :zero_denominator
+}
+
+test "so is one that the jackknife leaves" {
+  sample = sample_of(canceling_homes() + [home("a7", 0.1, 1.0, 5.0)], method: :jackknife)
+  expect sample.ratio(row => row.goats, row => row.people) fails :zero_denominator_without("a", "7")
+}
+
+test "a denominator that nearly cancels, or is just tiny, isn't refused" {
+  sample = sample_of(villages(), method: each(Method.all))
+  nearly = sample.ratio(row => row.goats, row => row.people - 2.0 + 1e-12)
+  expect (nearly.value / 3e12).is_near(1.0, 1e-3)
+  expect sample.ratio(row => row.goats, row => row.people * 1e-250).value.is_near(1.5e250, 1e238)
+}
+
 test "asking the same villages the same thing 50 times doesn't narrow the error bar" {
   once = sample_of(villages()).mean(row => row.goats)
   repeated = sample_of(villages().flat_map(row => List.filled(50, row))).mean(row => row.goats)

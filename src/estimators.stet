@@ -34,15 +34,16 @@ pub fn ratio(plan: Plan, observations: [Observation]) -> Statistic fails Problem
 
   first = observations.first() else fail :no_members
   denominator = weighted_sum(observations, one => one.denominator)
-  if denominator == 0.0 { fail :zero_denominator }
   if not denominator.is_finite() { fail :overflow }
+  rounding = rounding_in(observations, one => one.denominator)
+  if denominator.abs() <= rounding { fail :zero_denominator }
   value = weighted_sum(observations, one => one.value) / denominator
   if observations.all(one => one.cluster == first.cluster) { fail :members_in_one_cluster(value) }
 
   deviations = residual_deviations(plan.design, observations, one => one.residual(value))
   changes = match plan.method {
     :linearization => deviations.map(deviation => deviation / denominator)
-    :jackknife => jackknife_changes(plan.design, observations, deviations)
+    :jackknife => jackknife_changes(plan.design, observations, deviations, rounding)
   }
 
   standard_error = variance.standard_error(plan.design, changes)
@@ -84,14 +85,19 @@ fn effective_size(
 
 // Dropping a cluster moves a ratio by exactly the change in its residuals' total, over the
 // denominator that remains. So the records needn't be weighted and summed again for each cluster.
-fn jackknife_changes(design: Design, observations: [Observation], deviations: [F64]) -> List<F64>
-    fails Problem {
+// A denominator that's within `rounding` of 0 is refused.
+fn jackknife_changes(
+  design: Design,
+  observations: [Observation],
+  deviations: [F64],
+  rounding: F64,
+) -> List<F64> fails Problem {
   claim if succeeds { result.size == design.clusters.size }
 
   denominators = cluster_totals(design, observations, one => one.denominator)
   remaining = variance.totals_without_each(design, denominators)
   if not remaining.all(denominator => denominator.is_finite()) { fail :overflow }
-  if remaining.find(0.0) is some(number) {
+  if remaining.find_where(denominator => denominator.abs() <= rounding) is some(number) {
     dropped = design.clusters.key_at(number)
     fail :zero_denominator_without(dropped.stratum, dropped.label)
   }
@@ -109,7 +115,7 @@ fn residual_deviations(
   claim result.size == design.clusters.size
 
   deviations = variance.deviations(design, cluster_totals(design, observations, residual))
-  rounding = weighted_sum(observations, one => 4.0 * F64.epsilon() * one.value.abs())
+  rounding = rounding_in(observations, one => one.value)
   if norm(deviations) <= rounding { List.filled(deviations.size, 0.0) } else { deviations }
 }
 
@@ -131,4 +137,9 @@ fn cluster_totals(
 
 fn weighted_sum(observations: [Observation], term: fn(Observation) -> F64) -> F64 {
   sum_of(observations, one => one.weight * term(one))
+}
+
+// Returns how far rounding could move a weighted sum of these terms.
+fn rounding_in(observations: [Observation], term: fn(Observation) -> F64) -> F64 {
+  weighted_sum(observations, one => 4.0 * F64.epsilon() * term(one).abs())
 }

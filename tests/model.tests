@@ -8,7 +8,8 @@ type Small = Int where 0 <= it <= 3
 
 data Record { stratum: Small, cluster: Small, weight: Small, y: i8, x: Small, is_member: Bool }
 
-type Question = total | mean | ratio | share_below(F64) | share_above(F64)
+// A ratio's denominator is x plus a shift.
+type Question = total | mean | ratio(shift: Int) | share_below(F64) | share_above(F64)
 
 data Model { records: List<Record>, single_cluster: SingleCluster, method: Method }
 
@@ -18,7 +19,7 @@ fn Record.answer(self, question: Question) -> (F64, F64) {
   y = F64(@y)
   match question {
     :total | :mean => (y, 1.0)
-    :ratio => (y, F64(@x + 1))
+    :ratio(shift) => (y, F64(@x + shift))
     :share_below(limit) => (if y < limit { 1.0 } else { 0.0 }, 1.0)
     :share_above(limit) => (if y > limit { 1.0 } else { 0.0 }, 1.0)
   }
@@ -90,6 +91,10 @@ fn Model.members(self) -> List<Record> {
   @records.filter(record => record.is_member and record.weight > 0)
 }
 
+fn Model.member_clusters(self) -> Int {
+  Set.of(@members().map(record => (record.stratum, record.cluster))).size
+}
+
 fn Model.values(self) -> List<F64> { @members().map(record => F64(record.y)).sorted() }
 
 // Divides the number of members by the design effect. That compares the variance with a simple
@@ -141,7 +146,7 @@ fn Model.compare_sizes(self, effective_size: F64?, found: Estimate) {
 // compared, so that a number on a threshold can't round one way there and the other way here.
 fn Model.compare_grade(self, found: Estimate, is_total: Bool, varies: Bool, is_beyond: Bool) {
   members = @members()
-  clusters = Set.of(members.map(record => (record.stratum, record.cluster))).size
+  clusters = @member_clusters()
   strata = Set.of(members.map(record => record.stratum)).size
   (error, magnitude) = (found.standard_error, found.value.abs())
 
@@ -238,6 +243,59 @@ fn Model.compare_percentile(self, share: F64, critical: F64, found: Estimate) {
   @compare_grade(found, false, margin >= 1e-9, runs_below or runs_above)
 }
 
+// Whether the jackknife is left with a denominator of 0 when it drops a record's cluster. This uses
+// whole numbers, so it's exact.
+fn Model.cancels_without(self, dropped: Record, shift: Int) -> Bool {
+  is_alone = @clusters_in(dropped.stratum).size == 1
+  if @method != :jackknife or (is_alone and @single_cluster != :center) { return false }
+
+  n = if is_alone { @cluster_count() } else { @clusters_in(dropped.stratum).size }
+  0 == @members().sum(record => {
+    if record.stratum == dropped.stratum and record.cluster == dropped.cluster { return 0 }
+    factor = if is_alone or record.stratum == dropped.stratum { n } else { n - 1 }
+    factor * record.weight * (record.x + shift)
+  })
+}
+
+// Both parts are given to the package times `unit`. That leaves the ratio as it was, but tenths
+// don't cancel exactly as floats.
+fn Model.compare_ratio(self, group: Sample<Record>, shift: Int, unit: F64) {
+  // A record of 0 over 0 isn't a member.
+  model = Model {
+    ..self,
+    records: @records.map(record => Record {
+      ..record,
+      is_member: record.is_member and (record.y != 0 or record.x + shift != 0),
+    }),
+  }
+
+  for (confidence, critical) in @levels() {
+    if @members().is_empty() {
+      expect ratio_of(group, shift, unit, confidence) fails :no_members
+    } else if @members().sum(record => record.weight * (record.x + shift)) == 0 {
+      expect ratio_of(group, shift, unit, confidence) fails :zero_denominator
+    } else if model.member_clusters() == 1 {
+      expect ratio_of(group, shift, unit, confidence) fails :members_in_one_cluster(value)
+        and value.is_near(model.value(:ratio(shift)), 1e-9)
+    } else if @records.any(record => @cancels_without(record, shift)) {
+      expect ratio_of(group, shift, unit, confidence) fails :zero_denominator_without(
+        stratum, cluster,
+      )
+        and @records.any(
+          record => "{record.stratum}" == stratum
+            and "{record.cluster}" == cluster
+            and @cancels_without(record, shift)
+        )
+    } else {
+      model.compare(:ratio(shift), critical, ratio_of(group, shift, unit, confidence))
+    }
+  }
+}
+
+fn ratio_of(group: Sample<Record>, shift: Int, unit: F64, confidence: F64) -> Estimate {
+  group.ratio(record => unit * F64(record.y), record => unit * F64(record.x + shift), confidence)
+}
+
 fn Model.compare_everything(self) {
   if @single_cluster == :refuse and @strata().any(stratum => @clusters_in(stratum).size == 1) {
     expect @sample() fails :single_cluster(_)
@@ -254,7 +312,12 @@ fn Model.compare_everything(self) {
     @compare(:total, critical, group.total(record => F64(record.y), confidence))
   }
 
-  match Set.of(@members().map(record => (record.stratum, record.cluster))).size {
+  // A shift of 1 keeps each denominator above 0. The others bring in 0, and then both signs.
+  for shift in [1, 0, -1] {
+    for unit in [1.0, 0.1] { @compare_ratio(group, shift, unit) }
+  }
+
+  match @member_clusters() {
     0 => { expect group.mean(record => F64(record.y)) fails :no_members }
     1 => {
       expect group.mean(record => F64(record.y)) fails :members_in_one_cluster(_)
@@ -262,11 +325,6 @@ fn Model.compare_everything(self) {
     else => {
       for (confidence, critical) in @levels() {
         @compare(:mean, critical, group.mean(record => F64(record.y), confidence))
-        @compare(
-          :ratio,
-          critical,
-          group.ratio(record => F64(record.y), record => F64(record.x + 1), confidence),
-        )
         for percent in [10.0, 50.0, 75.0, 95.0] {
           found = group.percentile(record => F64(record.y), percent, confidence)
           @compare_percentile(percent / 100.0, critical, found)
