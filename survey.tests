@@ -213,6 +213,11 @@ test "a subgroup in one cluster has an error bar for its total, but not for its 
     == 2.0
 }
 
+test "a mean that overflows isn't offered as the estimate of a subgroup in one cluster" {
+  village = sample_of(villages()).subgroup(row => row.village == "3")
+  expect village.mean(_ => 1e308) fails :overflow
+}
+
 test "the jackknife drops each village, and weights up the rest of its region" {
   in_a = [32.0 / 8.0, 28.0 / 12.0].sum(mean => (mean - 3.0).powi(2))
   in_b = [33.0 / 10.5, 30.0 / 10.5, 27.0 / 9.0].sum(mean => (mean - 3.0).powi(2))

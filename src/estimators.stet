@@ -32,12 +32,15 @@ pub fn ratio(plan: Plan, observations: [Observation]) -> Statistic fails Problem
     any one in observations { one.cluster != observations[0].cluster }
   }
 
+  claim if fails :members_in_one_cluster(estimate) { estimate.is_finite() }
+
   first = observations.first() else fail :no_members
   denominator = weighted_sum(observations, one => one.denominator)
   if not denominator.is_finite() { fail :overflow }
   rounding = rounding_in(observations, one => one.denominator)
   if denominator.abs() <= rounding { fail :zero_denominator }
   value = weighted_sum(observations, one => one.value) / denominator
+  if not value.is_finite() { fail :overflow }
   if observations.all(one => one.cluster == first.cluster) { fail :members_in_one_cluster(value) }
 
   deviations = residual_deviations(plan.design, observations, one => one.residual(value))

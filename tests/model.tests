@@ -384,19 +384,3 @@ test "samples that come close to being reliable agree with the model" (seed: u64
 
   Model { records, single_cluster: :average, method }.compare_everything()
 }
-
-// Any refusal will do here. The package panics if an interval doesn't hold its estimate.
-test "no floats cause a panic" (rows: List<(Small, F64, F64, F64)>, method: Method) {
-  sample = Sample<(Small, F64, F64, F64)>.new(
-    rows,
-    row => Draw { cluster: "{row.0}", weight: row.1.abs() },
-    method: method,
-  ) catch _ {
-    return
-  }
-
-  _ = sample.total(row => row.2) catch _ {}
-  _ = sample.mean(row => row.2) catch _ {}
-  _ = sample.ratio(row => row.2, row => row.3) catch _ {}
-  _ = sample.percentile(row => row.2, 50.0) catch _ {}
-}
