@@ -31,9 +31,16 @@ pub data Draw {
 
 // Records of the user's own type, and the design that they were sampled by.
 pub type Sample<Row: Owned> { rows: Frozen<List<Row>>, plan: Frozen<Plan>, members: List<Member> }
+  claim are_records(@members, @rows.size)
 
 // A record that counts toward estimates. Its weight is above zero.
 type Member { row: Int, cluster: Int, weight: F64 }
+
+// Each member is one of the records and has a weight, and no record counts twice.
+spec fn are_records(members: [Member], count: Int) -> Bool {
+  every member in members { 0 <= member.row < count and member.weight > 0.0 }
+    and members.all_distinct(member => member.row)
+}
 
 // Takes every record of the survey, in any order. It fails if a stratum has only one cluster,
 // unless `single_cluster` says how to handle that. Don't filter the records first, since that
@@ -44,6 +51,15 @@ pub fn Sample.new(
   single_cluster: SingleCluster = :refuse,
   method: Method = :linearization,
 ) -> Sample<Row> fails Problem {
+  claim if succeeds {
+    identical(result.rows.value, rows)
+      and are_enrolled(rows.map(draw_of), rows.size, result.plan.design, result.members)
+  }
+
+  claim if succeeds {
+    result.plan.method == method and result.plan.design.single_cluster == single_cluster
+  }
+
   (plan, members) = enroll(rows.map(draw_of), single_cluster, method)
   Sample { rows: Frozen.of(rows), plan: Frozen.of(plan), members }
 }
@@ -146,6 +162,15 @@ fn enroll(draws: [Draw], single_cluster: SingleCluster, method: Method) -> (Plan
     fails :bad_weight(_)
   }
 
+  claim if fails :bad_weight(row) {
+    0 <= row < draws.size and (draws[row].weight < 0.0 or not draws[row].weight.is_finite())
+  }
+
+  claim if succeeds { are_enrolled(draws, draws.size, result.0.design, result.1) }
+  claim if succeeds {
+    result.0.method == method and result.0.design.single_cluster == single_cluster
+  }
+
   // Even a record with no weight puts its cluster in the design.
   claim if succeeds {
     every cluster: Cluster {
@@ -173,11 +198,30 @@ fn enroll(draws: [Draw], single_cluster: SingleCluster, method: Method) -> (Plan
   whole = Design.new(sampled, single_cluster)
   var members = List<Member>()
   for row, draw in draws {
+    invariant are_enrolled(draws, row, whole, members)
+
     cluster = whole.clusters.position(sampled[row]) else panic("the design has every cluster")
     if draw.weight > 0.0 { members.push(Member { row, cluster, weight: draw.weight }) }
   }
 
   (Plan { design: whole, method, total_weight: sum_of(members, member => member.weight) }, members)
+}
+
+// The members are those of the first `count` records that have any weight. Each is there once, with
+// its own weight and the number of its own cluster.
+spec fn are_enrolled(draws: [Draw], count: Int, whole: Design, members: [Member]) -> Bool {
+  every row in 0..count {
+    if draws[row].weight > 0.0 {
+      any member in members { member.row == row }
+    }
+  }
+    and are_records(members, count)
+    and every member in members {
+      member.weight == draws[member.row].weight
+        and 0 <= member.cluster < whole.clusters.size
+        and whole.clusters.key_at(member.cluster).stratum == draws[member.row].stratum
+        and whole.clusters.key_at(member.cluster).label == draws[member.row].cluster
+    }
 }
 
 spec fn shares_its_stratum(draws: [Draw], draw: Draw) -> Bool {
@@ -187,6 +231,8 @@ spec fn shares_its_stratum(draws: [Draw], draw: Draw) -> Bool {
 }
 
 fn Sample.with_members(self, take members: List<Member>) -> Sample<Row> {
+  proved require are_records(members, @rows.size)
+
   Sample { rows: @rows, plan: @plan, members }
 }
 

@@ -24,6 +24,8 @@ pub type Design {
   pub readonly single_cluster: SingleCluster,
 }
   claim @clusters.size > @strata.size
+  // A cluster is only ever compared with the others of its own stratum.
+  claim are_grouped(@clusters.keys(), @clusters.size, @strata)
 
 // `sampled` has the cluster of each record, in any order.
 pub fn Design.new(sampled: [Cluster], single_cluster: SingleCluster) -> Design fails Problem {
@@ -41,6 +43,8 @@ pub fn Design.new(sampled: [Cluster], single_cluster: SingleCluster) -> Design f
       any cluster in sampled { cluster.stratum == stratum }
     }
   }
+
+  claim if succeeds { result.single_cluster == single_cluster }
 
   // A cluster that's alone in its stratum gets in by the user's choice, and in no other way.
   claim if succeeds and single_cluster == :refuse {
