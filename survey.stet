@@ -67,7 +67,7 @@ pub fn Sample.new(
 // Narrows the estimates to the records that pass a test. The design keeps all of its clusters,
 // since finding no members in one is part of what could have turned out differently.
 pub fn Sample.subgroup(self, is_member: fn(Row) -> Bool) -> Sample<Row> {
-  claim identical(result.plan, @plan)
+  claim result.is_of_same_survey(self)
   claim identical(result.members, @members.filter(member => is_member(@rows[member.row])))
 
   @with_members(@members.filter(member => is_member(@rows[member.row])))
@@ -78,7 +78,19 @@ pub fn Sample.subgroups_by<Row: Owned, Group: Key + Copy>(
   self,
   key_of: fn(Row) -> Group,
 ) -> Map<Group, Sample<Row>> {
-  claim every _, group in result { identical(group.plan, @plan) }
+  claim every key, group in result {
+    group.is_of_same_survey(self)
+      and not group.members.is_empty()
+      and identical(group.members, @members.filter(member => key_of(@rows[member.row]) == key))
+  }
+
+  // Nobody is lost, or counted in two groups.
+  claim every member in @members { result.has(key_of(@rows[member.row])) }
+  claim every member in @members {
+    every key, group in result {
+      group.members.any(other => other.row == member.row) == (key == key_of(@rows[member.row]))
+    }
+  }
 
   var groups = Map<Group, Sample<Row>>()
   for key, members in @members.group_by(member => key_of(@rows[member.row])) {
@@ -228,6 +240,10 @@ spec fn shares_its_stratum(draws: [Draw], draw: Draw) -> Bool {
   any other in draws {
     other.stratum == draw.stratum and other.cluster != draw.cluster
   }
+}
+
+spec fn Sample.is_of_same_survey(self, other: Sample<Row>) -> Bool {
+  identical(@rows, other.rows) and identical(@plan, other.plan)
 }
 
 fn Sample.with_members(self, take members: List<Member>) -> Sample<Row> {
