@@ -107,6 +107,13 @@ pub fn Sample.total(self, value_of: fn(Row) -> F64?, confidence: F64 = 0.95) -> 
     result.degrees_of_freedom == @plan.design.degrees_of_freedom()
   }
 
+  claim if succeeds {
+    @has_every_value(value_of) and result.sample_size == @members.size
+  }
+
+  claim if fails :bad_value(row) { @lacks_value(row, value_of) }
+  claim if 0.0 < confidence < 1.0 and @has_every_value(value_of) { succeeds or fails :overflow }
+
   critical = critical_value(@plan.design, confidence)
   observations = @observe(value_of, _ => 1.0)
   statistic = estimators.total(@plan, observations)
@@ -119,6 +126,12 @@ pub fn Sample.mean(self, value_of: fn(Row) -> F64?, confidence: F64 = 0.95) -> E
   claim if succeeds {
     result.degrees_of_freedom == @plan.design.degrees_of_freedom()
   }
+
+  claim if succeeds {
+    @has_every_value(value_of) and result.sample_size == @members.size
+  }
+
+  claim if fails :bad_value(row) { @lacks_value(row, value_of) }
 
   critical = critical_value(@plan.design, confidence)
   observations = @observe(value_of, _ => 1.0)
@@ -136,6 +149,18 @@ pub fn Sample.ratio(
 ) -> Estimate fails Problem {
   claim if succeeds {
     result.degrees_of_freedom == @plan.design.degrees_of_freedom()
+  }
+
+  claim if succeeds {
+    @has_every_value(numerator_of)
+      and @has_every_value(denominator_of)
+      and result.sample_size == @members.count(
+        member => numerator_of(@rows[member.row]) != 0.0 or denominator_of(@rows[member.row]) != 0.0
+      )
+  }
+
+  claim if fails :bad_value(row) {
+    @lacks_value(row, numerator_of) or @lacks_value(row, denominator_of)
   }
 
   critical = critical_value(@plan.design, confidence)
@@ -160,6 +185,12 @@ pub fn Sample.percentile(
   claim if succeeds {
     result.degrees_of_freedom == @plan.design.degrees_of_freedom()
   }
+
+  claim if succeeds {
+    @has_every_value(value_of) and result.sample_size == @members.size
+  }
+
+  claim if fails :bad_value(row) { @lacks_value(row, value_of) }
 
   if not (0.0 < percent < 100.0) { fail :bad_percent }
   critical = critical_value(@plan.design, confidence)
@@ -257,6 +288,21 @@ fn Sample.observe(
   value_of: fn(Row) -> F64?,
   denominator_of: fn(Row) -> F64?,
 ) -> List<Observation> fails Problem {
+  // Every member is read, in its own cluster and with its own weight, or else one is named as bad.
+  claim succeeds == (@has_every_value(value_of) and @has_every_value(denominator_of))
+  claim if fails {
+    fails :bad_value(row) and (@lacks_value(row, value_of) or @lacks_value(row, denominator_of))
+  }
+
+  claim if succeeds {
+    result.size == @members.size and every i, member in @members {
+      result[i].cluster == member.cluster
+        and result[i].weight == member.weight
+        and value_of(@rows[member.row]) == result[i].value
+        and denominator_of(@rows[member.row]) == result[i].denominator
+    }
+  }
+
   @members.map(member => Observation {
     cluster: member.cluster,
     weight: member.weight,
@@ -268,4 +314,17 @@ fn Sample.observe(
 fn Sample.value_at(self, row: Int, value_of: fn(Row) -> F64?) -> F64 fails Problem {
   if value_of(@rows[row]) is some(value) and value.is_finite() { return value }
   fail :bad_value(row)
+}
+
+spec fn is_usable(value: F64?) -> Bool { value is some(number) and number.is_finite() }
+
+spec fn Sample.has_every_value(self, value_of: fn(Row) -> F64?) -> Bool {
+  every member in @members { is_usable(value_of(@rows[member.row])) }
+}
+
+// Whether this record is a member, and its value is missing or isn't finite.
+spec fn Sample.lacks_value(self, row: Int, value_of: fn(Row) -> F64?) -> Bool {
+  any member in @members {
+    member.row == row and not is_usable(value_of(@rows[member.row]))
+  }
 }

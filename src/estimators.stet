@@ -33,6 +33,7 @@ pub fn ratio(plan: Plan, observations: [Observation]) -> Statistic fails Problem
   }
 
   claim if fails :members_in_one_cluster(estimate) { estimate.is_finite() }
+  claim never fails :bad_value(_)
 
   first = observations.first() else fail :no_members
   denominator = weighted_sum(observations, one => one.denominator)

@@ -16,6 +16,8 @@ pub fn woodruff(plan: Plan, observations: [Observation], share: F64, critical: F
     not result.interval.is_inside(observations)
   }
 
+  claim never fails :bad_value(_)
+
   distribution = Distribution.new(observations)
   value = distribution.value_at(share)
 
