@@ -2,7 +2,7 @@
 
 import ./design { Design }
 import ./problem { Problem }
-import ./sums { Sum, norm, sum_of }
+import ./sums { Sum, norm, running_sum, sum_of }
 import ./variance { Method }
 
 // One member's answer. `cluster` is its cluster's number in the design. A mean is a ratio whose
@@ -134,9 +134,25 @@ fn cluster_totals(
     sum == 0.0 or observations.any(one => one.cluster == cluster)
   }
 
+  // Each total is the sum of just that cluster's members, each times its own weight.
+  claim every cluster, sum in result {
+    identical(sum, running_sum(terms_in(cluster, observations, term)).value())
+  }
+
   var totals = List.filled(design.clusters.size, Sum.new())
-  for one in observations { totals[one.cluster].add(one.weight * term(one)) }
+  for at, one in observations {
+    invariant every cluster, sum in totals {
+      identical(sum, running_sum(terms_in(cluster, observations[..at], term)))
+    }
+
+    totals[one.cluster].add(one.weight * term(one))
+  }
+
   totals.map(sum => sum.value())
+}
+
+spec fn terms_in(cluster: Int, observations: [Observation], term: fn(Observation) -> F64) -> [F64] {
+  observations.filter(one => one.cluster == cluster).map(one => one.weight * term(one))
 }
 
 fn weighted_sum(observations: [Observation], term: fn(Observation) -> F64) -> F64 {

@@ -19,6 +19,14 @@ pub fn Sum.add(edit self, term: F64) {
 
 pub fn Sum.value(self) -> F64 { @rounded + @lost }
 
+// The Sum that comes of adding these terms in order.
+pub spec fn running_sum(terms: [F64]) -> Sum {
+  last = terms.last() else return Sum.new()
+  var sum = running_sum(terms[..terms.size - 1])
+  sum.add(last)
+  sum
+}
+
 pub fn sum_of<T: Any>(items: [T], term: fn(T) -> F64) -> F64 {
   var sum = Sum.new()
   for item in items { sum.add(term(item)) }
