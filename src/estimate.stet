@@ -5,6 +5,7 @@ import ./estimators { Observation, Statistic }
 import ./problem { Problem }
 import ./reliability { Concern, Evidence, Grade, concerns_about, grade_for }
 import ./student
+import ./sums { is_magnitude }
 
 pub type Estimate {
   pub readonly value: F64,
@@ -35,11 +36,16 @@ pub Estimate is Equal
 
 // Returns how many standard errors an interval reaches on each side of its estimate.
 pub fn critical_value(design: Design, confidence: F64) -> F64 fails Problem {
+  claim if succeeds { student.is_unsigned(result) }
+
   if not (0.0 < confidence < 1.0) { fail :bad_confidence }
   student.critical_value(confidence, design.degrees_of_freedom())
 }
 
 pub data Interval { low: F64, high: F64, is_beyond_the_data: Bool = false }
+
+// Whether neither limit is on the wrong side of the value. `report` refuses a NaN.
+pub spec fn Interval.holds(self, value: F64) -> Bool { not (@low > value) and not (@high < value) }
 
 // Whether the interval lies strictly between the smallest sampled value and the largest.
 pub spec fn Interval.is_inside(self, observations: [Observation]) -> Bool {
@@ -47,6 +53,10 @@ pub spec fn Interval.is_inside(self, observations: [Observation]) -> Bool {
 }
 
 pub fn Interval.around(statistic: Statistic, critical: F64) -> Interval {
+  claim if critical >= 0.0 and is_magnitude(statistic.standard_error) {
+    result.holds(statistic.value)
+  }
+
   margin = critical * statistic.standard_error
   Interval { low: statistic.value - margin, high: statistic.value + margin }
 }
@@ -74,6 +84,8 @@ pub fn report(
   statistic: Statistic,
   interval: Interval,
 ) -> Estimate fails Problem {
+  proved require interval.holds(statistic.value) and is_magnitude(statistic.standard_error)
+
   // Whatever the statistic, nobody is told that it runs past values that it never reaches.
   proved require if interval.is_beyond_the_data { not interval.is_inside(observations) }
 
@@ -103,9 +115,6 @@ pub fn report(
   }
 
   if effective_size is some(size) and not size.is_finite() { fail :overflow }
-  if not (low <= value <= high and standard_error >= 0.0) {
-    panic("an interval holds its estimate")
-  }
 
   clusters = Set.of(observations.map(one => one.cluster))
   strata = Set.of(clusters.map(number => copy design.clusters.key_at(number).stratum))

@@ -2,7 +2,7 @@
 
 import ./design { Design }
 import ./problem { Problem }
-import ./sums { Sum, norm, running_sum, sum_of }
+import ./sums { Sum, is_magnitude, norm, running_sum, sum_of }
 import ./variance { Method }
 
 // One member's answer. `cluster` is its cluster's number in the design. A mean is a ratio whose
@@ -15,6 +15,8 @@ pub data Plan { design: Design, method: Method, total_weight: F64 }
 pub data Statistic { value: F64, standard_error: F64, effective_size: F64?, is_total: Bool = false }
 
 pub fn total(plan: Plan, observations: [Observation]) -> Statistic {
+  claim is_magnitude(result.standard_error)
+
   deviations = residual_deviations(plan.design, observations, one => one.value)
   standard_error = variance.standard_error(plan.design, deviations)
   Statistic {
@@ -32,6 +34,7 @@ pub fn ratio(plan: Plan, observations: [Observation]) -> Statistic fails Problem
     any one in observations { one.cluster != observations[0].cluster }
   }
 
+  claim if succeeds { is_magnitude(result.standard_error) }
   claim if fails :members_in_one_cluster(estimate) { estimate.is_finite() }
   claim never fails :bad_value(_)
 

@@ -5,7 +5,8 @@
 import ./estimate { Interval }
 import ./estimators { Observation, Plan, Statistic }
 import ./problem { Problem }
-import ./sums { Sum }
+import ./student { is_unsigned }
+import ./sums { Sum, is_magnitude }
 
 pub data Percentile { statistic: Statistic, interval: Interval }
 
@@ -14,6 +15,10 @@ pub fn woodruff(plan: Plan, observations: [Observation], share: F64, critical: F
     fails Problem {
   claim if succeeds and result.interval.is_beyond_the_data {
     not result.interval.is_inside(observations)
+  }
+
+  claim if succeeds and is_unsigned(critical) and 0.0 <= share <= 1.0 {
+    result.interval.holds(result.statistic.value) and is_magnitude(result.statistic.standard_error)
   }
 
   claim never fails :bad_value(_)
@@ -28,21 +33,23 @@ pub fn woodruff(plan: Plan, observations: [Observation], share: F64, critical: F
   }
 
   above = share_where(plan, observations, other => other > value)
-  low = distribution.value_at(share - critical * below.standard_error)
-  high = distribution.value_at(share + critical * above.standard_error)
+  lower = critical * below.standard_error
+  upper = critical * above.standard_error
+  if not (lower.is_finite() and upper.is_finite()) { fail :overflow }
+  prove if is_unsigned(critical) { is_magnitude(lower) and is_magnitude(upper) }
+  interval = distribution.interval(share, Margins { lower, upper })
+  prove if is_unsigned(critical) and 0.0 <= share <= 1.0 {
+    interval.holds(value) and not (interval.low > interval.high)
+  }
+
+  Interval { low, high, .. } = interval
   standard_error = if low == high { 0.0 } else { (high - low) / (2.0 * critical) }
   effective_size = [below, above].filter_map(side => side.effective_size).min()
-
-  // Among ties, a wide margin can leave both limits well inside the data, so it only counts at an
-  // end that the interval reaches. The allowance keeps rounding from turning "equal" into "more".
-  margin = critical * max(below.standard_error, above.standard_error) * (1.0 - 1e-12)
-  is_beyond_the_data = (low == distribution.smallest() and margin > share)
-    or (high == distribution.largest() and margin > 1.0 - share)
-  Percentile {
-    statistic: Statistic { value, standard_error, effective_size },
-    interval: Interval { low, high, is_beyond_the_data },
-  }
+  Percentile { statistic: Statistic { value, standard_error, effective_size }, interval }
 }
+
+// How far the interval's shares reach below and above the one that was asked for.
+type Margins { lower: F64, upper: F64 } where lower.is_finite() and upper.is_finite()
 
 fn share_where(plan: Plan, observations: [Observation], counts: fn(F64) -> Bool) -> Statistic
     fails Problem {
@@ -53,6 +60,13 @@ fn share_where(plan: Plan, observations: [Observation], counts: fn(F64) -> Bool)
 
 // The values in rising order, each with the weight of all those up to and including it.
 type Distribution { steps: List<Step> } where steps.size > 0
+  claim every step in @steps { step.weight >= 0.0 and step.weight.is_finite() }
+  claim every j in 0..@steps.size {
+    every i in 0..j {
+      @steps[i].weight <= @steps[j].weight and not (@steps[i].value > @steps[j].value)
+    }
+  }
+
 type Step { value: F64, weight: F64 }
 
 fn Distribution.new(observations: [Observation]) -> Distribution fails Problem {
@@ -62,10 +76,22 @@ fn Distribution.new(observations: [Observation]) -> Distribution fails Problem {
   if observations.is_empty() { fail :no_members }
   var steps = observations.map(one => Step { value: one.value, weight: one.weight })
   steps.sort_by(step => step.value)
-  var so_far = Sum.new()
-  for edit step in steps {
+  var so_far = Sum.new(), reached = 0.0
+  spec sorted = steps
+  for at, edit step in steps {
+    invariant reached >= 0.0 and reached.is_finite() and steps.size == sorted.size
+    invariant every i in 0..steps.size { identical(steps[i].value, sorted[i].value) }
+    invariant every i in 0..at { 0.0 <= steps[i].weight <= reached }
+    invariant every j in 0..at {
+      every i in 0..j { steps[i].weight <= steps[j].weight }
+    }
+
     so_far.add(step.weight)
-    step.weight = so_far.value()
+    if not so_far.value().is_finite() { fail :overflow }
+
+    // The search needs weights that never fall, which a compensated sum doesn't promise.
+    reached = max(reached, so_far.value())
+    step.weight = reached
   }
 
   Distribution { steps }
@@ -78,10 +104,48 @@ fn Distribution.largest(self) -> F64 { @steps[@steps.size - 1].value }
 // Returns the least value that has this share of the weight at or below it. An interval's end can
 // have a share outside 0 to 1, and then gets the smallest or the largest value.
 fn Distribution.value_at(self, share: F64) -> F64 {
-  last = @steps[@steps.size - 1]
+  index = @steps_below(share)
+  if index < @steps.size { @steps[index].value } else { @largest() }
+}
 
-  // Without the allowance, rounding could pass over a value that has exactly the share.
-  target = share * last.weight * (1.0 - 4.0 * F64.epsilon())
-  index = @steps.partition_point(step => step.weight < target)
-  if index < @steps.size { @steps[index].value } else { last.value }
+fn Distribution.steps_below(self, share: F64) -> Int {
+  claim 0 <= result <= @steps.size
+  claim every i, step in @steps { (i < result) == (step.weight < @weight_of(share)) }
+
+  target = @weight_of(share)
+  @steps.partition_point(step => step.weight < target)
+}
+
+// Without the allowance, rounding could pass over a value that has exactly the share.
+fn Distribution.weight_of(self, share: F64) -> F64 {
+  share * @steps[@steps.size - 1].weight * (1.0 - 4.0 * F64.epsilon())
+}
+
+// Reads the ends of a share's interval back as values.
+fn Distribution.interval(self, share: F64, margins: Margins) -> Interval {
+  claim if 0.0 <= share <= 1.0 and is_magnitude(margins.lower) and is_magnitude(margins.upper) {
+    result.holds(@value_at(share)) and not (result.low > result.high)
+  }
+
+  low = @value_at(share - margins.lower)
+  high = @value_at(share + margins.upper)
+  proof value_rises_with_share(self, share - margins.lower, share)
+  proof value_rises_with_share(self, share, share + margins.upper)
+  proof value_rises_with_share(self, share - margins.lower, share + margins.upper)
+
+  // Among ties, a wide margin can leave both limits well inside the data, so it only counts at an
+  // end that the interval reaches. The allowance keeps rounding from turning "equal" into "more".
+  margin = max(margins.lower, margins.upper) * (1.0 - 1e-12)
+  is_beyond_the_data =
+    (low == @smallest() and margin > share) or (high == @largest() and margin > 1.0 - share)
+  Interval { low, high, is_beyond_the_data }
+}
+
+proof fn value_rises_with_share(distribution: Distribution, less: F64, more: F64) {
+  claim if less <= more and less.is_finite() and more.is_finite() {
+    not (distribution.value_at(less) > distribution.value_at(more))
+  } by {
+    prove distribution.weight_of(less) <= distribution.weight_of(more)
+    prove distribution.steps_below(less) <= distribution.steps_below(more)
+  }
 }

@@ -3,23 +3,38 @@
 // Above this many degrees of freedom, a series is more accurate than the incomplete beta function.
 const series_threshold = 2000
 
+// For the last float below 1, the critical value is 6e15 with one degree of freedom, and 8.3 in the
+// normal distribution.
+const largest_t = 1e17
+const largest_z = 10.0
+
 // Returns the t for which this share of the distribution lies between -t and t.
 pub fn critical_value(confidence: F64, degrees_of_freedom: Int) -> F64 {
   require 0.0 < confidence < 1.0, degrees_of_freedom >= 1
 
+  claim is_unsigned(result)
+
   tails = 1.0 - confidence
   degrees = F64(degrees_of_freedom)
-  if degrees_of_freedom <= series_threshold { return solve(t => tail_area(t, degrees), tails) }
-  from_normal(solve(z => (z / F64(2).sqrt()).erfc(), tails), degrees)
+  if degrees_of_freedom <= series_threshold {
+    return solve(t => tail_area(t, degrees), tails, largest_t)
+  }
+
+  from_normal(solve(z => (z / F64(2).sqrt()).erfc(), tails, largest_z), degrees)
 }
+
+// Whether a number is at least 0, and isn't -0, which would turn a quotient negative.
+pub spec fn is_unsigned(number: F64) -> Bool { number > 0.0 or identical(number, 0.0) }
 
 // Returns the least x at which the falling function `area` is down to `target`. It bisects the
 // floats' bit patterns, which gives full precision at any magnitude in at most 63 steps.
-fn solve(area: fn(F64) -> F64, target: F64) -> F64 {
-  // The largest critical value is 6e15, for one degree of freedom and the last float below 1.
-  upper_bound = 1e17
+fn solve(area: fn(F64) -> F64, target: F64, upper_bound: F64) -> F64 {
+  claim if upper_bound > 0.0 { is_unsigned(result) and result <= upper_bound }
+
   var low: u64 = 0, high = upper_bound.bits()
   while low < high {
+    invariant low <= high <= upper_bound.bits()
+
     middle = low + (high - low) / 2
     if area(F64.from_bits(middle)) > target { low = middle + 1 } else { high = middle }
   }
@@ -29,12 +44,16 @@ fn solve(area: fn(F64) -> F64, target: F64) -> F64 {
 
 // Turns the normal distribution's critical value into t's (Abramowitz and Stegun, 26.7.5).
 fn from_normal(z: F64, degrees: F64) -> F64 {
+  claim if is_unsigned(z) and z <= largest_z and 2000.0 <= degrees <= 1e19 { is_unsigned(result) }
+
   square = z * z
   g1 = (square + 1.0) / 4.0
   g2 = ((5.0 * square + 16.0) * square + 3.0) / 96.0
   g3 = (((3.0 * square + 19.0) * square + 17.0) * square - 15.0) / 384.0
   g4 = ((((79.0 * square + 776.0) * square + 1482.0) * square - 1920.0) * square - 945.0) / 92160.0
-  z * (1.0 + (g1 + (g2 + (g3 + g4 / degrees) / degrees) / degrees) / degrees)
+  factor = 1.0 + (g1 + (g2 + (g3 + g4 / degrees) / degrees) / degrees) / degrees
+  prove if 0.0 <= z <= largest_z and 2000.0 <= degrees <= 1e19 { 0.9 <= factor <= 1e10 }
+  z * factor
 }
 
 // Returns the share of the distribution that lies beyond -t and t.

@@ -33,10 +33,22 @@ pub fn sum_of<T: Any>(items: [T], term: fn(T) -> F64) -> F64 {
   sum.value()
 }
 
+// Whether a number isn't below 0. That allows a NaN, which an overflow can leave.
+pub spec fn is_magnitude(number: F64) -> Bool { not (number < 0.0) }
+
 // Returns the square root of the sum of squares, even if the squares are too large or too small
 // for a float.
 pub fn norm(terms: [F64]) -> F64 {
-  scale = sum_of(terms, term => term.abs())
+  claim is_magnitude(result)
+
+  // The scale cancels out, so it needn't be exact.
+  var scale = 0.0
+  for term in terms {
+    invariant is_magnitude(scale)
+
+    scale += term.abs()
+  }
+
   if scale == 0.0 { return 0.0 }
   scale * sum_of(terms, term => (term / scale).powi(2)).sqrt()
 }

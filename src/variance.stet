@@ -2,7 +2,7 @@
 // each cluster of the design, by its number.
 
 import ./design { Design }
-import ./sums { norm, sum_of }
+import ./sums { is_magnitude, norm, sum_of }
 
 // How a standard error is worked out. For a total, the two give the same answer.
 pub type Method =
@@ -64,6 +64,8 @@ pub fn totals_without_each(design: Design, totals: [F64]) -> List<F64> {
 // Combines the clusters' deviations into a standard error.
 pub fn standard_error(design: Design, by_cluster: [F64]) -> F64 {
   proved require by_cluster.size == design.clusters.size
+
+  claim is_magnitude(result)
 
   error = norm(by_cluster)
   if design.single_cluster != :average { return error }
