@@ -101,6 +101,8 @@ fn Distribution.smallest(self) -> F64 { @steps[0].value }
 
 fn Distribution.largest(self) -> F64 { @steps[@steps.size - 1].value }
 
+fn Distribution.total_weight(self) -> F64 { @steps[@steps.size - 1].weight }
+
 // Returns the least value that has this share of the weight at or below it. An interval's end can
 // have a share outside 0 to 1, and then gets the smallest or the largest value.
 fn Distribution.value_at(self, share: F64) -> F64 {
@@ -118,13 +120,25 @@ fn Distribution.steps_below(self, share: F64) -> Int {
 
 // Without the allowance, rounding could pass over a value that has exactly the share.
 fn Distribution.weight_of(self, share: F64) -> F64 {
-  share * @steps[@steps.size - 1].weight * (1.0 - 4.0 * F64.epsilon())
+  share * @total_weight() * (1.0 - 4.0 * F64.epsilon())
 }
 
 // Reads the ends of a share's interval back as values.
 fn Distribution.interval(self, share: F64, margins: Margins) -> Interval {
   claim if 0.0 <= share <= 1.0 and is_magnitude(margins.lower) and is_magnitude(margins.upper) {
     result.holds(@value_at(share)) and not (result.low > result.high)
+  }
+
+  // A limit whose share is clearly outside 0 to 1 had to stop at the end of the data. `report`
+  // refuses a NaN.
+  claim if 0.0 <= share <= 1.0 and share - margins.lower < -1e-9 {
+    result.is_beyond_the_data or result.low.is_nan()
+  }
+
+  claim if 0.0 <= share <= 1.0
+      and share + margins.upper > 1.0 + 1e-9
+      and 1e-50 <= @total_weight() <= 1e50 {
+    result.is_beyond_the_data or result.high.is_nan()
   }
 
   low = @value_at(share - margins.lower)
@@ -136,6 +150,8 @@ fn Distribution.interval(self, share: F64, margins: Margins) -> Interval {
   // Among ties, a wide margin can leave both limits well inside the data, so it only counts at an
   // end that the interval reaches. The allowance keeps rounding from turning "equal" into "more".
   margin = max(margins.lower, margins.upper) * (1.0 - 1e-12)
+  proof stops_at_the_largest(self, share + margins.upper)
+  prove if 0.0 <= share <= 1.0 and share + margins.upper > 1.0 + 1e-9 { margin > 1.0 - share }
   is_beyond_the_data =
     (low == @smallest() and margin > share) or (high == @largest() and margin > 1.0 - share)
   Interval { low, high, is_beyond_the_data }
@@ -147,5 +163,13 @@ proof fn value_rises_with_share(distribution: Distribution, less: F64, more: F64
   } by {
     prove distribution.weight_of(less) <= distribution.weight_of(more)
     prove distribution.steps_below(less) <= distribution.steps_below(more)
+  }
+}
+
+proof fn stops_at_the_largest(distribution: Distribution, share: F64) {
+  claim if share > 1.0 + 1e-9 and 1e-50 <= distribution.total_weight() <= 1e50 {
+    identical(distribution.value_at(share), distribution.largest())
+  } by {
+    prove distribution.total_weight() < distribution.weight_of(share)
   }
 }
