@@ -29,18 +29,13 @@ pub data Draw {
   weight: F64,
 }
 
-// Records of the user's own type, and the design that they were sampled by.
+// Records of the user's own type, and the design that they were sampled by. A claim on this type
+// would have to be proved again for each closure that a user passes, so it only has a `where`.
 pub type Sample<Row: Owned> { rows: Frozen<List<Row>>, plan: Frozen<Plan>, members: List<Member> }
-  claim are_records(@members, @rows.size)
+  where members.all(member => 0 <= member.row < rows.size)
 
 // A record that counts toward estimates. Its weight is above zero.
 type Member { row: Int, cluster: Int, weight: F64 }
-
-// Each member is one of the records and has a weight, and no record counts twice.
-spec fn are_records(members: [Member], count: Int) -> Bool {
-  every member in members { 0 <= member.row < count and member.weight > 0.0 }
-    and members.all_distinct(member => member.row)
-}
 
 // Takes every record of the survey, in any order. It fails if a stratum has only one cluster,
 // unless `single_cluster` says how to handle that. Don't filter the records first, since that
@@ -258,9 +253,11 @@ spec fn are_enrolled(draws: [Draw], count: Int, whole: Design, members: [Member]
       any member in members { member.row == row }
     }
   }
-    and are_records(members, count)
+    and members.all_distinct(member => member.row)
     and every member in members {
-      member.weight == draws[member.row].weight
+      0 <= member.row < count
+        and member.weight > 0.0
+        and member.weight == draws[member.row].weight
         and 0 <= member.cluster < whole.clusters.size
         and whole.clusters.key_at(member.cluster).stratum == draws[member.row].stratum
         and whole.clusters.key_at(member.cluster).label == draws[member.row].cluster
@@ -278,8 +275,6 @@ spec fn Sample.is_of_same_survey(self, other: Sample<Row>) -> Bool {
 }
 
 fn Sample.with_members(self, take members: List<Member>) -> Sample<Row> {
-  proved require are_records(members, @rows.size)
-
   Sample { rows: @rows, plan: @plan, members }
 }
 
@@ -297,7 +292,7 @@ fn Sample.observe(
   claim if succeeds {
     result.size == @members.size and every i, member in @members {
       result[i].cluster == member.cluster
-        and result[i].weight == member.weight
+        and identical(result[i].weight, member.weight)
         and value_of(@rows[member.row]) == result[i].value
         and denominator_of(@rows[member.row]) == result[i].denominator
     }
