@@ -3,10 +3,10 @@
 
 pub module
 
+import ./src/analysis
 import ./src/design { Cluster, Design }
-import ./src/estimate { Interval, critical_value, report }
+import ./src/estimate
 import ./src/estimators { Observation, Plan }
-import ./src/percentiles
 import ./src/problem
 import ./src/reliability
 import ./src/sums { sum_of }
@@ -109,10 +109,7 @@ pub fn Sample.total(self, value_of: fn(Row) -> F64?, confidence: F64 = 0.95) -> 
   claim if fails :bad_value(row) { @lacks_value(row, value_of) }
   claim if 0.0 < confidence < 1.0 and @has_every_value(value_of) { succeeds or fails :overflow }
 
-  critical = critical_value(@plan.design, confidence)
-  observations = @observe(value_of, _ => 1.0)
-  statistic = estimators.total(@plan, observations)
-  report(@plan.design, observations, statistic, Interval.around(statistic, critical))
+  analysis.total(@plan, @observe(value_of, _ => 1.0), confidence)
 }
 
 // Estimates the population's mean. Values of 0 and 1 estimate a proportion.
@@ -128,11 +125,7 @@ pub fn Sample.mean(self, value_of: fn(Row) -> F64?, confidence: F64 = 0.95) -> E
 
   claim if fails :bad_value(row) { @lacks_value(row, value_of) }
 
-  critical = critical_value(@plan.design, confidence)
-  observations = @observe(value_of, _ => 1.0)
-  statistic = estimators.ratio(@plan, observations)
-  interval = Interval.around_mean(statistic, critical, observations)
-  report(@plan.design, observations, statistic, interval)
+  analysis.mean(@plan, @observe(value_of, _ => 1.0), confidence)
 }
 
 // Estimates the population's total of one value, divided by its total of another.
@@ -158,15 +151,7 @@ pub fn Sample.ratio(
     @lacks_value(row, numerator_of) or @lacks_value(row, denominator_of)
   }
 
-  critical = critical_value(@plan.design, confidence)
-
-  // A record of 0 over 0 says nothing about the ratio. Counting it would let a yield per acre from
-  // three farms in a thousand homes pass for reliable.
-  observations =
-    @observe(numerator_of, denominator_of).filter(one => one.value != 0.0 or one.denominator != 0.0)
-  if observations.is_empty() and not @members.is_empty() { fail :zero_denominator }
-  statistic = estimators.ratio(@plan, observations)
-  report(@plan.design, observations, statistic, Interval.around(statistic, critical))
+  analysis.ratio(@plan, @observe(numerator_of, denominator_of), confidence)
 }
 
 // Estimates the least value that at least `percent` of the population is at or below, so 50 gives
@@ -187,11 +172,7 @@ pub fn Sample.percentile(
 
   claim if fails :bad_value(row) { @lacks_value(row, value_of) }
 
-  if not (0.0 < percent < 100.0) { fail :bad_percent }
-  critical = critical_value(@plan.design, confidence)
-  observations = @observe(value_of, _ => 1.0)
-  found = percentiles.woodruff(@plan, observations, percent / 100.0, critical)
-  report(@plan.design, observations, found.statistic, found.interval)
+  analysis.percentile(@plan, @observe(value_of, _ => 1.0), percent, confidence)
 }
 
 fn enroll(draws: [Draw], single_cluster: SingleCluster, method: Method) -> (Plan, List<Member>)
