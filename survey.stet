@@ -52,8 +52,15 @@ pub fn Sample.new(
   }
 
   claim if succeeds {
+    has_just_their_clusters(result.plan.design, rows.map(draw_of))
+  }
+
+  claim if succeeds {
     result.plan.method == method and result.plan.design.single_cluster == single_cluster
   }
+
+  claim if enroll(rows.map(draw_of), single_cluster, method) succeeds { never fails }
+  claim never fails :bad_value(_)
 
   (plan, members) = enroll(rows.map(draw_of), single_cluster, method)
   Sample { rows: Frozen.of(rows), plan: Frozen.of(plan), members }
@@ -124,6 +131,7 @@ pub fn Sample.mean(self, value_of: fn(Row) -> F64?, confidence: F64 = 0.95) -> E
   }
 
   claim if fails :bad_value(row) { @lacks_value(row, value_of) }
+  claim if succeeds and result.concerns.has(:beyond_the_data) { not @surrounds(result, value_of) }
 
   analysis.mean(@plan, @observe(value_of, _ => 1.0), confidence)
 }
@@ -171,6 +179,7 @@ pub fn Sample.percentile(
   }
 
   claim if fails :bad_value(row) { @lacks_value(row, value_of) }
+  claim if succeeds and result.concerns.has(:beyond_the_data) { not @surrounds(result, value_of) }
 
   analysis.percentile(@plan, @observe(value_of, _ => 1.0), percent, confidence)
 }
@@ -185,19 +194,14 @@ fn enroll(draws: [Draw], single_cluster: SingleCluster, method: Method) -> (Plan
     0 <= row < draws.size and (draws[row].weight < 0.0 or not draws[row].weight.is_finite())
   }
 
+  claim never fails :bad_value(_)
   claim if succeeds { are_enrolled(draws, draws.size, result.0.design, result.1) }
   claim if succeeds {
     result.0.method == method and result.0.design.single_cluster == single_cluster
   }
 
   // Even a record with no weight puts its cluster in the design.
-  claim if succeeds {
-    every cluster: Cluster {
-      result.0.design.clusters.has(cluster) == any draw in draws {
-        draw.stratum == cluster.stratum and draw.cluster == cluster.label
-      }
-    }
-  }
+  claim if succeeds { has_just_their_clusters(result.0.design, draws) }
 
   claim if succeeds and single_cluster == :refuse {
     every draw in draws { shares_its_stratum(draws, draw) }
@@ -243,6 +247,14 @@ spec fn are_enrolled(draws: [Draw], count: Int, whole: Design, members: [Member]
         and whole.clusters.key_at(member.cluster).stratum == draws[member.row].stratum
         and whole.clusters.key_at(member.cluster).label == draws[member.row].cluster
     }
+}
+
+spec fn has_just_their_clusters(whole: Design, draws: [Draw]) -> Bool {
+  every cluster: Cluster {
+    whole.clusters.has(cluster) == any draw in draws {
+      draw.stratum == cluster.stratum and draw.cluster == cluster.label
+    }
+  }
 }
 
 spec fn shares_its_stratum(draws: [Draw], draw: Draw) -> Bool {
@@ -303,4 +315,14 @@ spec fn Sample.lacks_value(self, row: Int, value_of: fn(Row) -> F64?) -> Bool {
   any member in @members {
     member.row == row and not is_usable(value_of(@rows[member.row]))
   }
+}
+
+// Whether some members' values are below the estimate's interval, and others are above it.
+spec fn Sample.surrounds(self, found: Estimate, value_of: fn(Row) -> F64?) -> Bool {
+  any member in @members {
+    value_of(@rows[member.row]) is some(value) and value < found.low
+  }
+    and any member in @members {
+      value_of(@rows[member.row]) is some(value) and value > found.high
+    }
 }

@@ -45,6 +45,7 @@ pub fn Design.new(sampled: [Cluster], single_cluster: SingleCluster) -> Design f
   }
 
   claim if succeeds { result.single_cluster == single_cluster }
+  claim if fails { fails :single_cluster(_) or fails :no_degrees_of_freedom }
 
   // A cluster that's alone in its stratum gets in by the user's choice, and in no other way.
   claim if succeeds and single_cluster == :refuse {
