@@ -1,0 +1,32 @@
+// Passes closures that have effects. A user's release has to prove the package's type claims and
+// each `proved require` for its own closures, so `stet prove` fails here if one needs them pure.
+
+import survey { Draw, Sample }
+
+const records = 1000
+
+fn main() {
+  var draws = 0, keys = 0, reads = 0
+  sample = Sample<Int>.new(List.filled_by(records, n => n), n => {
+    draws += 1
+    Draw { cluster: "{n}", weight: 1.0 }
+  })
+
+  // Each key is asked for once, so even arbitrary ones put every member in just one group.
+  groups = sample.subgroups_by(_ => {
+    keys += 1
+    keys % 3
+  })
+
+  var sum = 0.0
+  for _, group in groups {
+    sum += group.total(n => {
+      reads += 1
+      F64(n)
+    }).value
+  }
+
+  if [draws, keys, reads] != [records, records, records] or sum != 499_500.0 {
+    panic("{draws} draws, {keys} keys and {reads} reads gave a total of {sum}")
+  }
+}
