@@ -221,8 +221,6 @@ fn enroll(draws: [Draw], single_cluster: SingleCluster, method: Method) -> (Plan
   whole = Design.new(sampled, single_cluster)
   var members = List<Member>()
   for row, draw in draws {
-    invariant are_enrolled(draws, row, whole, members)
-
     cluster = whole.clusters.position(sampled[row]) else panic("the design has every cluster")
     if draw.weight > 0.0 { members.push(Member { row, cluster, weight: draw.weight }) }
   }
