@@ -6,16 +6,17 @@ None.
 ## Rules that must always hold
 1. My error bars come from the variation between clusters within strata, by the method that I chose.
 2. My degrees of freedom are the sampled clusters minus the strata.
-3. My subgroup keeps every cluster of the design, even those where it has no members, and has the whole design's degrees of freedom.
+3. My subgroup keeps every cluster of the design, even those where it has no members, and has the whole design's degrees of freedom. When I split by a key, each member is in just the group for its own key.
 4. A stratum with one sampled cluster is refused, unless I chose how to handle it.
-5. I get finite numbers, and an interval that holds its estimate, or else a reason why not. No bad record is skipped silently.
-6. An estimate from a handful of records or clusters, or with an error bar of no width, is never called reliable.
+5. I get finite numbers, and an interval that holds its estimate, or else a reason why not. Every record with a weight counts once, in its own cluster, and no bad record is skipped silently.
+6. An estimate from a handful of records or clusters, or with a standard error of 0 or an interval of no width, is never called reliable.
 7. I'm never told that an interval runs past my sampled values when it lies strictly between the smallest and the largest.
 8. A percentile whose interval had to stop at the end of my data is unreliable.
 
 ## Other rules
 - Labels are compared exactly, so "North" and "north " are two strata.
 - A sample in which no stratum has two clusters has no degrees of freedom, and is refused whatever the user chose.
+- A call that has both a bad value and a bad confidence level or percent is refused for the value.
 - A record with a weight of 0 keeps its cluster in the design, but isn't a member of any estimate, and its values are never read.
 - A standard error that rounding could account for (about 1e-15 of the weighted values' magnitude) is reported as 0.
 - A denominator that rounding could account for (about 1e-15 of the weighted denominators' magnitude) counts as 0, and is refused. So does what's left of it when the jackknife drops a cluster, which refuses a mean too if one cluster has all but 1e-15 of the weight.
