@@ -161,6 +161,14 @@ test "a constant mean or ratio has no variation, however it rounds" {
   expect sample.ratio(row => constant * row.people, row => row.people).standard_error == 0.0
 }
 
+test "nor has a constant ratio whose denominators have both signs" {
+  // Every firm pays 70% of its profit, and nearly half of them make a loss.
+  firms = List.filled_by(100, i => home("a{i}", 1.3, 0.0, F64(i) - 49.49))
+  sample = sample_of(firms, method: each(Method.all))
+  rate = sample.ratio(row => 0.7 * row.people, row => row.people)
+  expect rate.standard_error == 0.0 and rate.concerns == [:no_variation]
+}
+
 test "a large offset doesn't swamp the variation" {
   shifted = sample_of(villages()).mean(row => row.goats + 1e12)
   expect shifted.standard_error.is_near(F64(0.67).sqrt(), 1e-9)
