@@ -17,8 +17,9 @@ pub data Statistic { value: F64, standard_error: F64, effective_size: F64?, is_t
 pub fn total(plan: Plan, observations: [Observation]) -> Statistic {
   claim is_magnitude(result.standard_error)
 
-  deviations = residual_deviations(plan.design, observations, one => one.value)
-  standard_error = variance.standard_error(plan.design, deviations)
+  deviations = deviations_in(plan.design, observations, one => one.value)
+  is_flat = norm(deviations) <= rounding_in(observations, one => one.value)
+  standard_error = if is_flat { 0.0 } else { variance.standard_error(plan.design, deviations) }
   Statistic {
     value: weighted_sum(observations, one => one.value),
     standard_error,
@@ -47,13 +48,15 @@ pub fn ratio(plan: Plan, observations: [Observation]) -> Statistic fails Problem
   if not value.is_finite() { fail :overflow }
   if observations.all(one => one.cluster == first.cluster) { fail :members_in_one_cluster(value) }
 
-  deviations = residual_deviations(plan.design, observations, one => one.residual(value))
+  deviations = deviations_in(plan.design, observations, one => one.residual(value))
+  is_flat =
+    norm(deviations) <= rounding_in_deviations(plan.design, observations, value, denominator)
   changes = match plan.method {
     :linearization => deviations.map(deviation => deviation / denominator)
     :jackknife => jackknife_changes(plan.design, observations, deviations, rounding)
   }
 
-  standard_error = variance.standard_error(plan.design, changes)
+  standard_error = if is_flat { 0.0 } else { variance.standard_error(plan.design, changes) }
   Statistic {
     value,
     standard_error,
@@ -67,6 +70,11 @@ pub fn ratio(plan: Plan, observations: [Observation]) -> Statistic fails Problem
 }
 
 fn Observation.residual(self, estimate: F64) -> F64 { @value - estimate * @denominator }
+
+// The larger of a residual's two parts, which is what its rounding error goes by.
+fn Observation.magnitude(self, estimate: F64) -> F64 {
+  max(@value.abs(), (estimate * @denominator).abs())
+}
 
 // Returns how many members a simple random sample would need for the same standard error.
 // `influence` is a member's effect on the estimate, for each unit of its weight.
@@ -112,18 +120,14 @@ fn jackknife_changes(
   List.filled_by(remaining.size, cluster => deviations[cluster] / remaining[cluster])
 }
 
-// Returns each cluster's deviation, or zeros if rounding could account for them all. Otherwise
-// answers that are all the same would seem to have a tiny standard error, and not none.
-fn residual_deviations(
+fn deviations_in(
   design: Design,
   observations: [Observation],
-  residual: fn(Observation) -> F64,
+  term: fn(Observation) -> F64,
 ) -> List<F64> {
   claim result.size == design.clusters.size
 
-  deviations = variance.deviations(design, cluster_totals(design, observations, residual))
-  rounding = rounding_in(observations, one => one.value)
-  if norm(deviations) <= rounding { List.filled(deviations.size, 0.0) } else { deviations }
+  variance.deviations(design, cluster_totals(design, observations, term))
 }
 
 fn cluster_totals(
@@ -162,7 +166,22 @@ fn weighted_sum(observations: [Observation], term: fn(Observation) -> F64) -> F6
   sum_of(observations, one => one.weight * term(one))
 }
 
-// Returns how far rounding could move a weighted sum of these terms.
+// Returns how far rounding could move a weighted sum of these terms. Clusters that differ by no
+// more than that get no error bar, or answers that are all the same would seem to have a tiny one.
 fn rounding_in(observations: [Observation], term: fn(Observation) -> F64) -> F64 {
   weighted_sum(observations, one => 4.0 * F64.epsilon() * term(one).abs())
+}
+
+// The same, for the deviations of a ratio's residuals. The ratio is rounded too, and that reaches
+// each cluster by its share of the denominator. Only with both signs can those shares exceed 1.
+fn rounding_in_deviations(
+  design: Design,
+  observations: [Observation],
+  estimate: F64,
+  denominator: F64,
+) -> F64 {
+  rounding = rounding_in(observations, one => one.magnitude(estimate))
+  if observations.all(one => one.denominator >= 0.0) { return rounding }
+  shares = deviations_in(design, observations, one => one.denominator / denominator)
+  rounding * max(norm(shares), 1.0)
 }
