@@ -242,6 +242,17 @@ test "the jackknife names a cluster that it can't drop" {
   ) fails :zero_denominator_without("a", "2")
 }
 
+test "the jackknife can drop a cluster that has nearly all of the weight" {
+  // Without the heavy village the mean moves by 2.5, and without either other it hardly moves.
+  homes = [
+    home("a1", each(1e13, 1e15, 1e17, 1e200), 1000.0),
+    home("a2", 0.7, 1002.0),
+    home("a3", 0.7, 1003.0),
+  ]
+  goats = sample_of(homes, method: :jackknife).mean(row => row.goats)
+  expect goats.standard_error.is_near(2.5 * F64(2.0 / 3.0).sqrt(), 1e-9)
+}
+
 // Homes with 1 to `count` goats, each in a village of its own.
 fn simple_sample(count: Size, weight: F64 = 1.0) -> Sample<Home> {
   sample_of(List.filled_by(count, i => home("a{i}", weight, F64(count - i))))
