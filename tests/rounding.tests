@@ -66,3 +66,63 @@ test "a ratio has an error bar just when its clusters differ" (seed: u64, method
   unlike = ratio_in(sample_of(records, single_cluster, method))
   expect unlike.standard_error > 0.0 and not unlike.concerns.has(:no_variation)
 }
+
+// Returns clusters of which a few outweigh the rest by up to 1e18, or have denominators that do.
+fn lopsided_clusters(edit rng: random.Rng) -> List<Record> {
+  var records = List<Record>()
+  for cluster, stratum in strata(edit rng) {
+    heavy = if rng.chance(0.1) { Int(10).pow(rng.below(19)) } else { 1 }
+    large = if rng.chance(0.03) { Int(10).pow(rng.below(19)) } else { 1 }
+    for _ in 0..rng.between(1, 3) {
+      (weight, x) = (heavy * rng.between(1, 3), large * rng.between(1, 3))
+      records.push(Record { stratum, cluster, weight, y: rng.between(1000, 1009), x })
+    }
+  }
+
+  records
+}
+
+// The jackknife for a ratio, which sums the records again without each cluster. Every term is above
+// 0, so plain sums lose nothing. A cluster that's alone is compared with the whole sample.
+fn slow_error(records: [Record], x_of: fn(Record) -> F64) -> F64 {
+  clusters = Set.of(records.map(record => (record.stratum, record.cluster))).keys()
+  whole = reweighted(records, x_of, _ => 1.0)
+  var variance = 0.0
+  for (stratum, cluster) in clusters {
+    in_stratum = clusters.count(other => other.0 == stratum)
+    is_alone = in_stratum == 1
+    n = F64(if is_alone { clusters.size } else { in_stratum })
+    replicate = reweighted(records, x_of, record => {
+      if record.cluster == cluster { return 0.0 }
+      if is_alone or record.stratum == stratum { n / (n - 1.0) } else { 1.0 }
+    })
+
+    variance += ((n - 1.0) / n).powi(if is_alone { 2 } else { 1 }) * (replicate - whole).powi(2)
+  }
+
+  variance.sqrt()
+}
+
+fn reweighted(records: [Record], x_of: fn(Record) -> F64, factor: fn(Record) -> F64) -> F64 {
+  records.sum(record => factor(record) * F64(record.weight) * F64(record.y))
+    / records.sum(record => factor(record) * F64(record.weight) * x_of(record))
+}
+
+fn has_error(found: Estimate, expected: F64) -> Bool {
+  found.standard_error.is_near(expected, 1e-12 * (found.value + expected))
+}
+
+test "the jackknife is exact however unequal the clusters are" (seed: u64) {
+  var rng = random.new(seed)
+  records = lopsided_clusters(edit rng)
+  sample = sample_of(records, :center, :jackknife)
+  expect has_error(sample.mean(record => F64(record.y)), slow_error(records, _ => 1.0))
+  expect has_error(
+    sample.ratio(record => F64(record.y), record => F64(record.x)),
+    slow_error(records, record => F64(record.x)),
+  )
+
+  // It mustn't take the rounding in a large cluster for variation, either.
+  expect sample.mean(_ => 0.7).standard_error == 0.0
+  expect sample.ratio(record => 0.7 * F64(record.x), record => F64(record.x)).standard_error == 0.0
+}
