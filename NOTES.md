@@ -19,7 +19,7 @@ None.
 - A call that has both a bad value and a bad confidence level or percent is refused for the value.
 - A record with a weight of 0 keeps its cluster in the design, but isn't a member of any estimate, and its values are never read.
 - A standard error that rounding could account for (about 1e-15 of the weighted values' magnitude) is reported as 0. A ratio's allowance grows as its denominators cancel.
-- A denominator that rounding could account for (about 1e-15 of the weighted denominators' magnitude) counts as 0, and is refused. So does what's left of it when the jackknife drops a cluster, which refuses a mean too if one cluster has all but 1e-15 of the weight.
+- A denominator that rounding could account for (about 1e-15 of the weighted denominators' magnitude) counts as 0, and is refused. So does what's left of it when the jackknife drops a cluster, going by the magnitude of what's left.
 - The jackknife measures each change from the whole sample's estimate, and not from the average of the replicates.
 - A percentile's lower limit uses the error of the share strictly below it, and its upper limit that of the share strictly above.
 - For `beyond_the_data`, a margin that's within rounding of its threshold (1e-12 of itself) counts as equal to it, and so not as more.

@@ -253,6 +253,12 @@ test "the jackknife can drop a cluster that has nearly all of the weight" {
   expect goats.standard_error.is_near(2.5 * F64(2.0 / 3.0).sqrt(), 1e-9)
 }
 
+test "the jackknife adds up changes that are each too small to tell from rounding" {
+  homes = List.filled_by(100, i => home("a{i}", 1.0, 1e15 + F64(i)))
+  goats = sample_of(homes, method: :jackknife).mean(row => row.goats)
+  expect goats.standard_error.is_near(2.901149, 1e-6)
+}
+
 // Homes with 1 to `count` goats, each in a village of its own.
 fn simple_sample(count: Size, weight: F64 = 1.0) -> Sample<Home> {
   sample_of(List.filled_by(count, i => home("a{i}", weight, F64(count - i))))

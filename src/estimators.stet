@@ -14,6 +14,9 @@ pub data Plan { design: Design, method: Method, total_weight: F64 }
 
 pub data Statistic { value: F64, standard_error: F64, effective_size: F64?, is_total: Bool = false }
 
+// A ratio's estimate, and the weighted total that it was divided by.
+type Ratio { value: F64, denominator: F64 }
+
 pub fn total(plan: Plan, observations: [Observation]) -> Statistic {
   claim is_magnitude(result.standard_error)
 
@@ -28,7 +31,6 @@ pub fn total(plan: Plan, observations: [Observation]) -> Statistic {
   }
 }
 
-// To first order, a ratio's error is the total of its residuals over the total of its denominators.
 pub fn ratio(plan: Plan, observations: [Observation]) -> Statistic fails Problem {
   // The residuals add up to 0, so a group that's all in one cluster would seem to have no error.
   claim if succeeds {
@@ -42,21 +44,20 @@ pub fn ratio(plan: Plan, observations: [Observation]) -> Statistic fails Problem
   first = observations.first() else fail :no_members
   denominator = weighted_sum(observations, one => one.denominator)
   if not denominator.is_finite() { fail :overflow }
-  rounding = rounding_in(observations, one => one.denominator)
-  if denominator.abs() <= rounding { fail :zero_denominator }
+  if denominator.abs() <= rounding_in(observations, one => one.denominator) {
+    fail :zero_denominator
+  }
+
   value = weighted_sum(observations, one => one.value) / denominator
   if not value.is_finite() { fail :overflow }
   if observations.all(one => one.cluster == first.cluster) { fail :members_in_one_cluster(value) }
 
-  deviations = deviations_in(plan.design, observations, one => one.residual(value))
-  is_flat =
-    norm(deviations) <= rounding_in_deviations(plan.design, observations, value, denominator)
-  changes = match plan.method {
-    :linearization => deviations.map(deviation => deviation / denominator)
-    :jackknife => jackknife_changes(plan.design, observations, deviations, rounding)
+  found = Ratio { value, denominator }
+  standard_error = match plan.method {
+    :linearization => found.linearized_error(plan.design, observations)
+    :jackknife => found.jackknife_error(plan.design, observations)
   }
 
-  standard_error = if is_flat { 0.0 } else { variance.standard_error(plan.design, changes) }
   Statistic {
     value,
     standard_error,
@@ -98,26 +99,81 @@ fn effective_size(
   count * (simple_error / standard_error).powi(2)
 }
 
-// Dropping a cluster moves a ratio by exactly the change in its residuals' total, over the
-// denominator that remains. So the records needn't be weighted and summed again for each cluster.
-// A denominator that's within `rounding` of 0 is refused.
-fn jackknife_changes(
-  design: Design,
-  observations: [Observation],
-  deviations: [F64],
-  rounding: F64,
-) -> List<F64> fails Problem {
-  claim if succeeds { result.size == design.clusters.size }
+// To first order, a ratio's error is the total of its residuals over the total of its denominators.
+fn Ratio.linearized_error(self, design: Design, observations: [Observation]) -> F64 {
+  claim is_magnitude(result)
 
-  denominators = cluster_totals(design, observations, one => one.denominator)
-  remaining = variance.totals_without_each(design, denominators)
-  if not remaining.all(denominator => denominator.is_finite()) { fail :overflow }
-  if remaining.find_where(denominator => denominator.abs() <= rounding) is some(number) {
-    dropped = design.clusters.key_at(number)
-    fail :zero_denominator_without(dropped.stratum, dropped.label)
+  deviations = deviations_in(design, observations, one => one.residual(@value))
+  if norm(deviations) <= @rounding_in_deviations(design, observations) { return 0.0 }
+  variance.standard_error(design, deviations.map(deviation => deviation / @denominator))
+}
+
+// Returns how far rounding could move the residuals' deviations. The ratio is rounded too, and that
+// reaches each cluster by its share of the denominator, which takes both signs to exceed 1.
+fn Ratio.rounding_in_deviations(self, design: Design, observations: [Observation]) -> F64 {
+  rounding = rounding_in(observations, one => one.magnitude(@value))
+  if observations.all(one => one.denominator >= 0.0) { return rounding }
+  shares = deviations_in(design, observations, one => one.denominator / @denominator)
+  rounding * max(norm(shares), 1.0)
+}
+
+// Dropping a cluster moves a ratio by exactly the residuals that remain, over the denominator that
+// remains. So the records needn't be weighted and summed again for each cluster. Rounding is judged
+// by what remains too, since the cluster that's dropped may dwarf it.
+fn Ratio.jackknife_error(self, design: Design, observations: [Observation]) -> F64 fails Problem {
+  claim if succeeds { is_magnitude(result) }
+
+  denominators = sums_without_each(design, observations, one => one.denominator)
+  if not denominators.all(denominator => denominator.is_finite()) { fail :overflow }
+  roundings = sums_without_each(design, observations, one => rounding_of(one.denominator))
+  for cluster, rounding in roundings {
+    if denominators[cluster].abs() <= rounding {
+      dropped = design.clusters.key_at(cluster)
+      fail :zero_denominator_without(dropped.stratum, dropped.label)
+    }
   }
 
-  List.filled_by(remaining.size, cluster => deviations[cluster] / remaining[cluster])
+  // The residuals would add up to 0, if the ratio hadn't been rounded.
+  offset = weighted_sum(observations, one => one.residual(@value)) / @denominator
+  residuals = sums_without_each(design, observations, one => one.residual(@value))
+  changes =
+    List.filled_by(residuals.size, cluster => residuals[cluster] / denominators[cluster] - offset)
+  if @linearized_error(design, observations) == 0.0
+      and @are_rounding(design, observations, changes, denominators) {
+    return 0.0
+  }
+
+  variance.standard_error(design, variance.jackknife_deviations(design, changes))
+}
+
+// Whether rounding could account for each of the jackknife's changes. That isn't enough to show
+// that there's no variation, since among many clusters every real change is small too.
+fn Ratio.are_rounding(
+  self,
+  design: Design,
+  observations: [Observation],
+  changes: [F64],
+  denominators: [F64],
+) -> Bool {
+  in_whole = rounding_in(observations, one => one.magnitude(@value)) / @denominator.abs()
+  roundings = sums_without_each(design, observations, one => rounding_of(one.magnitude(@value)))
+  for cluster, rounding in roundings {
+    if not (changes[cluster].abs() <= in_whole + rounding / denominators[cluster].abs()) {
+      return false
+    }
+  }
+
+  true
+}
+
+fn sums_without_each(
+  design: Design,
+  observations: [Observation],
+  term: fn(Observation) -> F64,
+) -> List<F64> {
+  claim result.size == design.clusters.size
+
+  variance.totals_without_each(design, cluster_totals(design, observations, term))
 }
 
 fn deviations_in(
@@ -169,19 +225,7 @@ fn weighted_sum(observations: [Observation], term: fn(Observation) -> F64) -> F6
 // Returns how far rounding could move a weighted sum of these terms. Clusters that differ by no
 // more than that get no error bar, or answers that are all the same would seem to have a tiny one.
 fn rounding_in(observations: [Observation], term: fn(Observation) -> F64) -> F64 {
-  weighted_sum(observations, one => 4.0 * F64.epsilon() * term(one).abs())
+  weighted_sum(observations, one => rounding_of(term(one)))
 }
 
-// The same, for the deviations of a ratio's residuals. The ratio is rounded too, and that reaches
-// each cluster by its share of the denominator. Only with both signs can those shares exceed 1.
-fn rounding_in_deviations(
-  design: Design,
-  observations: [Observation],
-  estimate: F64,
-  denominator: F64,
-) -> F64 {
-  rounding = rounding_in(observations, one => one.magnitude(estimate))
-  if observations.all(one => one.denominator >= 0.0) { return rounding }
-  shares = deviations_in(design, observations, one => one.denominator / denominator)
-  rounding * max(norm(shares), 1.0)
-}
+fn rounding_of(number: F64) -> F64 { 4.0 * F64.epsilon() * number.abs() }

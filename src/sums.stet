@@ -19,6 +19,14 @@ pub fn Sum.add(edit self, term: F64) {
 
 pub fn Sum.value(self) -> F64 { @rounded + @lost }
 
+// Returns the sum of the other terms. Unlike `value() - term`, that keeps its digits even if this
+// term dwarfs them.
+pub fn Sum.without(self, term: F64) -> F64 {
+  var others = self
+  others.add(-term)
+  others.value()
+}
+
 // The Sum that comes of adding these terms in order.
 pub spec fn running_sum(terms: [F64]) -> Sum {
   last = terms.last() else return Sum.new()
@@ -27,11 +35,13 @@ pub spec fn running_sum(terms: [F64]) -> Sum {
   sum
 }
 
-pub fn sum_of<T: Any>(items: [T], term: fn(T) -> F64) -> F64 {
+pub fn Sum.of<T: Any>(items: [T], term: fn(T) -> F64) -> Sum {
   var sum = Sum.new()
   for item in items { sum.add(term(item)) }
-  sum.value()
+  sum
 }
+
+pub fn sum_of<T: Any>(items: [T], term: fn(T) -> F64) -> F64 { Sum.of(items, term).value() }
 
 // Whether a number isn't below 0. That allows a NaN, which an overflow can leave.
 pub spec fn is_magnitude(number: F64) -> Bool { not (number < 0.0) }
@@ -54,6 +64,7 @@ pub fn norm(terms: [F64]) -> F64 {
 }
 
 expect sum_of([1e100, 1.0, -1e100], term => term) == 1.0
+expect Sum.of([0.5, 1e100, 1.0], term => term).without(1e100) == 1.5
 expect norm([3e200, -4e200]).is_near(5e200, 1e186)
 expect norm([3e-200, 4e-200]).is_near(5e-200, 1e-214)
 expect norm([0.0, F64.nan()]).is_nan()

@@ -2,7 +2,7 @@
 // each cluster of the design, by its number.
 
 import ./design { Design }
-import ./sums { is_magnitude, norm, sum_of }
+import ./sums { Sum, is_magnitude, norm, sum_of }
 
 // How a standard error is worked out. For a total, the two give the same answer.
 pub type Method =
@@ -43,22 +43,42 @@ pub fn totals_without_each(design: Design, totals: [F64]) -> List<F64> {
 
   claim result.size == totals.size
 
-  grand_total = sum_of(totals, total => total)
-  var remaining = List.filled(totals.size, grand_total)
+  grand_total = Sum.of(totals, total => total)
+  var remaining = List.filled(totals.size, grand_total.value())
   for _, clusters in design.strata {
     if clusters.size > 1 {
-      stratum_total = sum_of(clusters, cluster => totals[cluster])
+      stratum_total = Sum.of(clusters, cluster => totals[cluster])
       for cluster in clusters {
-        stand_in = (stratum_total - totals[cluster]) / F64(clusters.size - 1)
-        remaining[cluster] = grand_total - totals[cluster] + stand_in
+        stand_in = stratum_total.without(totals[cluster]) / F64(clusters.size - 1)
+        remaining[cluster] = grand_total.without(totals[cluster]) + stand_in
       }
     } else if design.single_cluster == :center {
-      others = grand_total - totals[clusters[0]]
+      others = grand_total.without(totals[clusters[0]])
       remaining[clusters[0]] = others + others / F64(totals.size - 1)
     }
   }
 
   remaining
+}
+
+// Takes how far dropping each cluster moves an estimate, and scales that so that its square is the
+// cluster's part of the variance.
+pub fn jackknife_deviations(design: Design, changes: [F64]) -> List<F64> {
+  proved require changes.size == design.clusters.size
+
+  claim result.size == changes.size
+
+  var scaled = List.filled(changes.size, 0.0)
+  for _, clusters in design.strata {
+    if clusters.size > 1 {
+      scale = (F64(clusters.size - 1) / F64(clusters.size)).sqrt()
+      for cluster in clusters { scaled[cluster] = scale * changes[cluster] }
+    } else if design.single_cluster == :center {
+      scaled[clusters[0]] = F64(changes.size - 1) / F64(changes.size) * changes[clusters[0]]
+    }
+  }
+
+  scaled
 }
 
 // Combines the clusters' deviations into a standard error.
