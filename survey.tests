@@ -335,6 +335,15 @@ test "there's no effective size without variation" {
   expect sample.subgroup(row => row.goats == 5.0).total(row => row.goats).effective_size is none
 }
 
+test "a mean is refused if its weights times its values are too small for a float" {
+  sample = simple_sample(100, each(1e-160, 1e-200))
+  expect sample.mean(row => 1e-163 * (99.0 + row.goats)) fails :overflow
+}
+
+test "an effective size doesn't depend on how large the weights are beside the values" {
+  expect is_worth(simple_sample(100, 1e200).mean(row => 1e-163 * row.goats), 100.0)
+}
+
 test "a large, well spread sample is reliable, and a small subgroup of it isn't" {
   sample = simple_sample(200)
   expect sample.total(row => row.goats).grade == :reliable
