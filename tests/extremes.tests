@@ -1,5 +1,6 @@
 // Gives the package floats of every size, where the model's plain arithmetic can't follow.
 
+import random
 import survey { Draw, Estimate, Method, Problem, Sample, SingleCluster }
 
 type Small = Int where 0 <= it <= 3
@@ -49,4 +50,105 @@ test "no floats cause a panic, or an answer that isn't finite" (
       check(() => group.percentile(record => record.y, percent, level))
     }
   }
+}
+
+// The powers of two that weights, values and denominators are given in. Whole numbers below 256 are
+// exact in any of them.
+data Units { weight: Int, y: Int, x: Int }
+
+// Estimates the same thing in plain units and in others, where its size is 2 to the `power` times
+// as much. It may only be refused if one of the `powers` that it's made from is near a float's
+// limit.
+fn compare(units: Units, power: Int, powers: [Int], estimate: fn(Units) -> Estimate fails Problem) {
+  plain = estimate(Units { weight: 0, y: 0, x: 0 })
+  found = estimate(units) catch :overflow {
+    expect powers.any(other => other.abs() > 1000)
+    return
+  }
+
+  for (number, expected) in [
+    (found.value, plain.value),
+    (found.standard_error, plain.standard_error),
+    (found.low, plain.low),
+    (found.high, plain.high),
+  ] {
+    expect number.ldexp(-power).is_near(expected, 1e-12 * plain.value)
+  }
+
+  expect found.effective_size is some(size)
+    and plain.effective_size is some(expected)
+    and size.is_near(expected, 1e-9 * expected)
+  expect found.concerns == plain.concerns
+}
+
+test "other units give the same estimate, unless they take it to the limits of a float" (
+  seed: u64,
+  method: Method,
+) {
+  var rng = random.new(seed)
+  records = List.filled_by(40, i => Record {
+    is_urban: i < 20,
+    cluster: i % 4,
+    weight: F64(rng.between(1, 9)),
+    y: F64(rng.between(1, 255)),
+    x: F64(rng.between(1, 9)),
+  })
+
+  units = Units { weight: any_power(edit rng), y: any_power(edit rng), x: any_power(edit rng) }
+  Units { weight, y, x } = units
+  compare(
+    units,
+    weight + y,
+    [weight, y, weight + y],
+    given => group_in(records, given, method).total(record => record.y),
+  )
+  compare(
+    units,
+    y,
+    [weight, y, weight + y],
+    given => group_in(records, given, method).mean(record => record.y),
+  )
+  compare(
+    units,
+    y - x,
+    [weight, y, x, weight + y, weight + x, y - x],
+    given => group_in(records, given, method).ratio(record => record.y, record => record.x),
+  )
+  for percent in [5.1, 50.1, 95.1] {
+    compare(
+      units,
+      y,
+      [weight, y],
+      given => group_in(records, given, method).percentile(record => record.y, percent),
+    )
+  }
+}
+
+// Half of these are near a limit, either alone or as one of a pair.
+fn any_power(edit rng: random.Rng) -> Int {
+  match rng.below(6) {
+    0 => rng.between(-1074, -1000)
+    1 => rng.between(-540, -500)
+    2 => rng.between(1000, 1015)
+    else => rng.between(-1000, 1000)
+  }
+}
+
+// A subgroup, so that the weight of the others matters too.
+fn group_in(records: [Record], units: Units, method: Method) -> Sample<Record> {
+  sample = Sample<Record>.new(
+    records.map(record => Record {
+      ..record,
+      y: record.y.ldexp(units.y),
+      x: record.x.ldexp(units.x),
+    }),
+    record => Draw {
+      stratum: "{record.is_urban}",
+      cluster: "{record.cluster}",
+      weight: record.weight.ldexp(units.weight),
+    },
+    method: method,
+  )
+
+  sample.subgroup(record => record.is_urban or record.cluster > 0)
 }
