@@ -340,6 +340,18 @@ test "a mean is refused if its weights times its values are too small for a floa
   expect sample.mean(row => 1e-163 * (99.0 + row.goats)) fails :overflow
 }
 
+test "so is one where that's true of what the jackknife leaves" {
+  (weight, unit) = each((5e-324, 1.0), (1e-160, 1e-163))
+  homes = [home("a1", 1.0, 1.0), home("a2", weight, 1.3), home("a3", weight, 1.4)]
+  expect sample_of(homes, method: :jackknife).mean(row => unit * row.goats) fails :overflow
+}
+
+test "a few values or weights that are too small for a float don't get the rest refused" {
+  homes = villages() + [home("a1", 5e-324, 3.0), home("a2", 0.5, 5e-324, 0.0)]
+  expect matches(sample_of(homes).total(row => row.goats), 30.0, 16.0)
+  expect sample_of(homes).ratio(row => row.goats, row => row.people).value == 1.5
+}
+
 test "an effective size doesn't depend on how large the weights are beside the values" {
   expect is_worth(simple_sample(100, 1e200).mean(row => 1e-163 * row.goats), 100.0)
 }

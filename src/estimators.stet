@@ -17,14 +17,16 @@ pub data Statistic { value: F64, standard_error: F64, effective_size: F64?, is_t
 // A ratio's estimate, and the weighted total that it was divided by.
 type Ratio { value: F64, denominator: F64 }
 
-pub fn total(plan: Plan, observations: [Observation]) -> Statistic {
-  claim is_magnitude(result.standard_error)
+pub fn total(plan: Plan, observations: [Observation]) -> Statistic fails Problem {
+  claim if succeeds { is_magnitude(result.standard_error) }
+  claim succeeds or fails :overflow
 
+  value = checked_sum(observations, one => one.value)
   deviations = deviations_in(plan.design, observations, one => one.value)
   is_flat = norm(deviations) <= rounding_in(observations, one => one.value)
   standard_error = if is_flat { 0.0 } else { variance.standard_error(plan.design, deviations) }
   Statistic {
-    value: weighted_sum(observations, one => one.value),
+    value,
     standard_error,
     effective_size: effective_size(plan, observations, standard_error, one => one.value),
     is_total: true,
@@ -42,14 +44,16 @@ pub fn ratio(plan: Plan, observations: [Observation]) -> Statistic fails Problem
   claim never fails :bad_value(_)
 
   first = observations.first() else fail :no_members
-  denominator = weighted_sum(observations, one => one.denominator)
-  if not denominator.is_finite() { fail :overflow }
+  denominator = checked_sum(observations, one => one.denominator)
   if denominator.abs() <= rounding_in(observations, one => one.denominator) {
     fail :zero_denominator
   }
 
-  value = weighted_sum(observations, one => one.value) / denominator
-  if not value.is_finite() { fail :overflow }
+  value = checked_sum(observations, one => one.value) / denominator
+  if not value.is_finite() or is_too_small(observations, one => one.value, denominator.abs()) {
+    fail :overflow
+  }
+
   if observations.all(one => one.cluster == first.cluster) { fail :members_in_one_cluster(value) }
 
   found = Ratio { value, denominator }
@@ -65,7 +69,8 @@ pub fn ratio(plan: Plan, observations: [Observation]) -> Statistic fails Problem
       plan,
       observations,
       standard_error,
-      one => one.residual(value) / denominator,
+      one => one.residual(value),
+      denominator,
     ),
   }
 }
@@ -78,12 +83,14 @@ fn Observation.magnitude(self, estimate: F64) -> F64 {
 }
 
 // Returns how many members a simple random sample would need for the same standard error.
-// `influence` is a member's effect on the estimate, for each unit of its weight.
+// A member's effect on the estimate is its weight times `influence`, over `divisor`. The division
+// comes last, since it could make the effect of one unit of weight too small for a float.
 fn effective_size(
   plan: Plan,
   observations: [Observation],
   standard_error: F64,
   influence: fn(Observation) -> F64,
+  divisor: F64 = 1.0,
 ) -> F64? {
   if standard_error == 0.0 or observations.size < 2 { return none }
 
@@ -96,7 +103,7 @@ fn effective_size(
   // members. How many it gets varies, which adds to the error of a subgroup's total.
   share = min(weight / plan.total_weight, 1.0)  // Only rounding could take it above 1.
   simple_error = weight * spread.hypot((1.0 - share).sqrt() * average) / (count - share).sqrt()
-  count * (simple_error / standard_error).powi(2)
+  count * (simple_error / divisor / standard_error).powi(2)
 }
 
 // To first order, a ratio's error is the total of its residuals over the total of its denominators.
@@ -113,8 +120,8 @@ fn Ratio.linearized_error(self, design: Design, observations: [Observation]) -> 
 fn Ratio.rounding_in_deviations(self, design: Design, observations: [Observation]) -> F64 {
   rounding = rounding_in(observations, one => one.magnitude(@value))
   if observations.all(one => one.denominator >= 0.0) { return rounding }
-  shares = deviations_in(design, observations, one => one.denominator / @denominator)
-  rounding * max(norm(shares), 1.0)
+  spread = norm(deviations_in(design, observations, one => one.denominator))
+  rounding * max(spread / @denominator.abs(), 1.0)
 }
 
 // Dropping a cluster moves a ratio by exactly the residuals that remain, over the denominator that
@@ -132,6 +139,11 @@ fn Ratio.jackknife_error(self, design: Design, observations: [Observation]) -> F
       fail :zero_denominator_without(dropped.stratum, dropped.label)
     }
   }
+
+  // What remains can be too small for a float, even though the whole sample wasn't.
+  least = F64(observations.size) * F64.smallest_normal()
+  unit = if @value == 0.0 { 1.0 } else { min(@value.abs(), 1.0) }
+  if denominators.any(denominator => unit * denominator.abs() < least) { fail :overflow }
 
   // The residuals would add up to 0, if the ratio hadn't been rounded.
   offset = weighted_sum(observations, one => one.residual(@value)) / @denominator
@@ -220,6 +232,27 @@ spec fn terms_in(cluster: Int, observations: [Observation], term: fn(Observation
 
 fn weighted_sum(observations: [Observation], term: fn(Observation) -> F64) -> F64 {
   sum_of(observations, one => one.weight * term(one))
+}
+
+// Returns a weighted sum, or fails if it's too large for a float, or if its terms are too small
+// either before or after they're weighted.
+fn checked_sum(observations: [Observation], term: fn(Observation) -> F64) -> F64 fails Problem {
+  claim succeeds or fails :overflow
+
+  sum = weighted_sum(observations, term)
+  weight = sum_of(observations, one => one.weight)
+  if not sum.is_finite() or is_too_small(observations, term, max(weight, F64(observations.size))) {
+    fail :overflow
+  }
+
+  sum
+}
+
+// Whether these terms' weighted magnitudes, over `divisor`, come to so little that a float starts
+// to lose digits. A few tiny terms among larger ones do no harm.
+fn is_too_small(observations: [Observation], term: fn(Observation) -> F64, divisor: F64) -> Bool {
+  weighted_sum(observations, one => term(one).abs()) / divisor < F64.smallest_normal()
+    and observations.any(one => term(one) != 0.0)
 }
 
 // Returns how far rounding could move a weighted sum of these terms. Clusters that differ by no

@@ -44,6 +44,7 @@ pub fn woodruff(plan: Plan, observations: [Observation], share: F64, critical: F
 
   Interval { low, high, .. } = interval
   standard_error = if low == high { 0.0 } else { (high - low) / (2.0 * critical) }
+  if low < high and standard_error < F64.smallest_normal() { fail :overflow }
   effective_size = [below, above].filter_map(side => side.effective_size).min()
   Percentile { statistic: Statistic { value, standard_error, effective_size }, interval }
 }

@@ -11,6 +11,7 @@ pub type Problem =
   | members_in_one_cluster(value: F64)
   | zero_denominator
   | zero_denominator_without(stratum: Text, cluster: Text)
+  // The numbers are too large for a float, or too small.
   | overflow
 
 pub Problem is Shown {
@@ -28,7 +29,7 @@ pub Problem is Shown {
       :zero_denominator => "the weighted total of the ratio's denominator is zero"
       :zero_denominator_without(stratum, cluster) =>
         "the denominator is zero once cluster \"{cluster}\" of stratum \"{stratum}\" is dropped"
-      :overflow => "the numbers are too large to calculate with"
+      :overflow => "the numbers are too large or too small to calculate with"
     }
   }
 }
