@@ -29,4 +29,24 @@ fn main() {
   if [draws, keys, reads] != [records, records, records] or sum != 499_500.0 {
     panic("{draws} draws, {keys} keys and {reads} reads gave a total of {sum}")
   }
+
+  check_other_estimates(sample)
+}
+
+// Each of these five closures is called once for each member, and answers differently every time.
+fn check_other_estimates(sample: Sample<Int>) {
+  var calls = 0
+  half = sample.subgroup(_ => next(edit calls) <= 500.0)
+  mean = half.mean(_ => next(edit calls)).value
+  median = half.percentile(_ => next(edit calls), 50.0).value
+  var others = 0
+  ratio = half.ratio(_ => next(edit calls), _ => next(edit others)).value
+  if [calls, others] != [2500, 500] or [mean, median, ratio] != [1250.5, 1750.0, 2250.5 / 250.5] {
+    panic("{calls} and {others} calls gave {mean}, {median} and {ratio}")
+  }
+}
+
+fn next(edit count: Int) -> F64 {
+  count += 1
+  F64(count)
 }
