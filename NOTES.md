@@ -1,7 +1,7 @@
 # Notes
 
 ## Open questions
-None.
+- **Should an estimate be graded down when one cluster holds most of its weight?** Rule 6 counts records and clusters, whatever they weigh, and the grades' limits were settled. But such an estimate really comes from one cluster, and by linearization it's usually called reliable with an error bar that's far too narrow (README.md, Methods). One mistyped weight can do it. The alternative is to count clusters by weight for `few_clusters`, as their total weight squared over the sum of their squared weights. That would also lower some sound grades, such as where a large cluster was sure to be chosen.
 
 ## Rules that must always hold
 1. My error bars come from the variation between clusters within strata, by the method that I chose.

@@ -122,3 +122,29 @@ test "ignoring the schools makes the whole sample's intervals far too narrow" {
   expect [total, mean, quartile, median].all(share => share < 0.7)
   expect ratio < 0.8  // Hours don't depend on the school, so the ratio is less clustered.
 }
+
+// One of 20 schools has 200 of the 238 pupils. The true mean is 100.
+fn lopsided_survey(method: Method, edit rng: random.Rng) -> Estimate {
+  var pupils = List<(Int, F64)>()
+  for school in 0..20 {
+    level = 100.0 + 10.0 * rng.normal()
+    size = if school == 0 { 200 } else { 2 }
+    for _ in 0..size { pupils.push((school, level + 10.0 * rng.normal())) }
+  }
+
+  sample = Sample<(Int, F64)>.new(
+    pupils,
+    pupil => Draw { cluster: "{pupil.0}", weight: 1.0 },
+    method: method,
+  )
+  sample.mean(pupil => pupil.1)
+}
+
+// This records a weakness that README.md warns of. It's an open question in NOTES.md.
+test "a cluster with most of the weight fools linearization, and the grade" {
+  (method, held, reliable) = each((Method.linearization, 0.13, 0.86), (:jackknife, 0.9, 0.18))
+  var rng = random.new(1)
+  means = List.filled_by(surveys, _ => lopsided_survey(method, edit rng))
+  expect are_about([F64(means.count(mean => mean.low <= 100.0 <= mean.high)) / F64(surveys)], held)
+  expect are_about([F64(means.count(mean => mean.grade == :reliable)) / F64(surveys)], reliable)
+}
