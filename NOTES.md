@@ -2,6 +2,7 @@
 
 ## Open questions
 - **Should an estimate be graded down when one cluster holds most of its weight?** Rule 6 counts records and clusters, whatever they weigh, and the grades' limits were settled. But such an estimate really comes from one cluster, and by linearization it's usually called reliable with an error bar that's far too narrow (README.md, Methods). One mistyped weight can do it. The alternative is to count clusters by weight for `few_clusters`, as their total weight squared over the sum of their squared weights. That would also lower some sound grades, such as where a large cluster was sure to be chosen.
+- **Does it have to be fast for thousands of subgroups in a sample of very many clusters?** SPEC.md gives no sizes. The time is the subgroups times the clusters (README.md, Methods). The alternative is to handle a stratum's empty clusters all at once, which means rewriting the variance calculation and its proof that every cluster is kept.
 
 ## Rules that must always hold
 1. My error bars come from the variation between clusters within strata, by the method that I chose.
@@ -22,6 +23,7 @@
 - A denominator that rounding could account for (about 1e-15 of the weighted denominators' magnitude) counts as 0, and is refused. So does what's left of it when the jackknife drops a cluster, going by the magnitude of what's left.
 - The jackknife measures each change from the whole sample's estimate, and not from the average of the replicates.
 - A percentile's lower limit uses the error of the share strictly below it, and its upper limit that of the share strictly above.
+- A percentile's standard error is its interval's width over twice t. So it changes with the confidence level, as its grade can, and means little at a level below about 0.5.
 - For `beyond_the_data`, a margin that's within rounding of its threshold (1e-12 of itself) counts as equal to it, and so not as more.
 - An effective size compares with a simple random sample of the whole population, drawn with replacement, that's expected to hold as many members. A percentile has the smaller of its two shares' effective sizes.
 - A ratio's sample size and grade leave out the records whose numerator and denominator are both 0.
