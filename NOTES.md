@@ -1,9 +1,5 @@
 # Notes
 
-## Open questions
-- **Should an estimate be graded down when one cluster holds most of its weight?** Rule 6 counts records and clusters, whatever they weigh, and the grades' limits were settled. But such an estimate really comes from one cluster, and by linearization it's usually called reliable with an error bar that's far too narrow (README.md, Methods). One mistyped weight can do it. The alternative is to count clusters by weight for `few_clusters`, as their total weight squared over the sum of their squared weights. That would also lower some sound grades, such as where a large cluster was sure to be chosen.
-- **Does it have to be fast for thousands of subgroups in a sample of very many clusters?** SPEC.md gives no sizes. The time is the subgroups times the clusters (README.md, Methods). The alternative is to handle a stratum's empty clusters all at once, which means rewriting the variance calculation and its proof that every cluster is kept.
-
 ## Rules that must always hold
 1. My error bars come from the variation between clusters within strata, by the method that I chose.
 2. My degrees of freedom are the sampled clusters minus the strata.
@@ -13,6 +9,7 @@
 6. An estimate from a handful of records or clusters, or with a standard error of 0 or an interval of no width, is never called reliable.
 7. I'm never told that an interval runs past my sampled values when it lies strictly between the smallest and the largest.
 8. A percentile whose interval had to stop at the end of my data is unreliable.
+9. An estimate that, counted by weight, rests on fewer than 5 clusters is always unreliable.
 
 ## Other rules
 - Labels are compared exactly, so "North" and "north " are two strata.
@@ -25,5 +22,7 @@
 - A percentile's lower limit uses the error of the share strictly below it, and its upper limit that of the share strictly above.
 - A percentile's standard error is its interval's width over twice t. So it changes with the confidence level, as its grade can, and means little at a level below about 0.5.
 - For `beyond_the_data`, a margin that's within rounding of its threshold (1e-12 of itself) counts as equal to it, and so not as more.
+- A count by weight that's within rounding of a half (about 4e-15 of itself) rounds up.
+- A cluster is alone in its stratum if the whole design has no other there, even one that has no members.
 - An effective size compares with a simple random sample of the whole population, drawn with replacement, that's expected to hold as many members. A percentile has the smaller of its two shares' effective sizes.
 - A ratio's sample size and grade leave out the records whose numerator and denominator are both 0.

@@ -82,6 +82,11 @@ pub fn Design.degrees_of_freedom(self) -> Int {
   @clusters.size - @strata.size
 }
 
+// Whether the user said that this cluster was sure to be chosen.
+pub fn Design.is_certain(self, cluster: Int) -> Bool {
+  @single_cluster == :certainty and @strata[@clusters.key_at(cluster).stratum].size == 1
+}
+
 fn numbers_by_stratum(clusters: [Cluster]) -> Map<Text, List<Int>> {
   claim are_grouped(clusters, clusters.size, result)
   claim every _, numbers in result { result.size + numbers.size - 1 <= clusters.size }

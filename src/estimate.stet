@@ -6,6 +6,7 @@ import ./problem { Problem }
 import ./reliability { Concern, Evidence, Grade, concerns_about, grade_for }
 import ./student
 import ./sums { is_magnitude }
+import ./weighing { count_by_weight }
 
 pub type Estimate {
   pub readonly value: F64,
@@ -128,6 +129,7 @@ pub fn report(
     records: observations.size,
     clusters: clusters.size,
     strata: strata.size,
+    clusters_by_weight: count_by_weight(design, observations, is_total),
   })
 
   Estimate {

@@ -6,12 +6,14 @@ pub type Grade = reliable | caution | unreliable
 pub table Concern      | grade: Grade | reason: Str {
   few_records          | :unreliable  | "fewer than 30 records"
   few_clusters         | :unreliable  | "records from fewer than 5 clusters"
+  dominant_clusters    | :unreliable  | "counted by weight, it rests on fewer than 5 clusters"
   no_variation         | :unreliable  | "no variation between clusters"
   beyond_the_data      | :unreliable  | "the interval runs past the sampled values"
   very_large_error     | :unreliable  | "standard error above 30% of the estimate"
   large_error          | :caution     | "standard error above 15% of the estimate"
   small_effective_size | :caution     | "effective size below 30"
   few_comparisons      | :caution     | "its own clusters minus strata are fewer than 8"
+  uneven_clusters      | :caution     | "counted by weight, it rests on fewer than 9 clusters"
   tied_values          | :caution     | "both ends of the interval fall on one value"
 }
 
@@ -27,6 +29,8 @@ pub data Evidence {
   records: Size,
   clusters: Size,
   strata: Size,
+  // This is none if no cluster has a size to count it by.
+  clusters_by_weight: Int?,
 }
 
 // Lists the most serious first.
@@ -44,7 +48,9 @@ pub fn grade_for(concerns: [Concern]) -> Grade {
 fn Evidence.raises(self, concern: Concern) -> Bool {
   match concern {
     :few_records => @records < 30
-    :few_clusters => @clusters < 5
+    :few_clusters => @has_few_clusters()
+    :dominant_clusters =>
+      @clusters_by_weight is some(count) and count < 5 and not @has_few_clusters()
     :no_variation => @has_no_variation()
     :beyond_the_data => @is_beyond_the_data
     :very_large_error => @has_error_above(0.3)
@@ -53,12 +59,18 @@ fn Evidence.raises(self, concern: Concern) -> Bool {
     // A simple random sample knows the population's size exactly, so beside one even a precise
     // total can have an effective size near 0.
     :small_effective_size => not @is_total and @effective_size is some(size) and size.round() < 30.0
-    :few_comparisons => @clusters - @strata < 8
+    :few_comparisons => @has_few_comparisons()
+    :uneven_clusters =>
+      @clusters_by_weight is some(count) and 5 <= count <= 8 and not @has_few_comparisons()
 
     // Ties can do this to a percentile, and rounding to any estimate whose margin is tiny.
     :tied_values => (@standard_error == 0.0 or not @has_width) and not @has_no_variation()
   }
 }
+
+fn Evidence.has_few_clusters(self) -> Bool { @clusters < 5 }
+
+fn Evidence.has_few_comparisons(self) -> Bool { @clusters - @strata < 8 }
 
 // A percentile among ties has no error either, but its shares vary, so it has an effective size.
 fn Evidence.has_no_variation(self) -> Bool { @standard_error == 0.0 and @effective_size is none }

@@ -9,6 +9,7 @@ const sound = Evidence {
   records: 30,
   clusters: 9,
   strata: 1,
+  clusters_by_weight: 9,
 }
 
 fn verdict(evidence: Evidence) -> Text {
@@ -22,6 +23,28 @@ test "records and clusters are counted against their limits" {
   expect verdict(Evidence { ..sound, strata: 2 }) == "caution: few_comparisons"
   expect verdict(Evidence { ..sound, clusters: 5 }) == "caution: few_comparisons"
   expect verdict(Evidence { ..sound, clusters: 4 }) == "unreliable: few_clusters few_comparisons"
+}
+
+test "clusters are counted by weight too, unless the plain count already says as much" {
+  expect verdict(Evidence { ..sound, clusters_by_weight: none }) == "reliable: "
+
+  uneven = Evidence { ..sound, clusters_by_weight: each(5, 8) }
+  expect verdict(uneven) == "caution: uneven_clusters"
+  expect verdict(Evidence { ..uneven, strata: 2 }) == "caution: few_comparisons"
+  expect verdict(Evidence { ..uneven, effective_size: 29.4, has_width: false })
+    == "caution: small_effective_size uneven_clusters tied_values"
+
+  dominated = Evidence { ..sound, clusters_by_weight: 4 }
+  expect verdict(dominated) == "unreliable: dominant_clusters"
+  expect verdict(Evidence { ..dominated, clusters: 5 })
+    == "unreliable: dominant_clusters few_comparisons"
+  expect verdict(Evidence { ..dominated, clusters: 4 })
+    == "unreliable: few_clusters few_comparisons"
+}
+
+test "the counts by weight have reasons to print" {
+  expect Concern.dominant_clusters.reason == "counted by weight, it rests on fewer than 5 clusters"
+  expect Concern.uneven_clusters.reason == "counted by weight, it rests on fewer than 9 clusters"
 }
 
 test "an error is compared with the estimate's magnitude" {

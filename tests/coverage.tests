@@ -140,11 +140,11 @@ fn lopsided_survey(method: Method, edit rng: random.Rng) -> Estimate {
   sample.mean(pupil => pupil.1)
 }
 
-// This records a weakness that README.md warns of. It's an open question in NOTES.md.
-test "a cluster with most of the weight fools linearization, and the grade" {
-  (method, held, reliable) = each((Method.linearization, 0.13, 0.86), (:jackknife, 0.9, 0.18))
+// The grade warns of these intervals, and doesn't widen them.
+test "a cluster with most of the weight fools linearization, but not the grade" {
+  (method, held) = each((Method.linearization, 0.13), (:jackknife, 0.9))
   var rng = random.new(1)
   means = List.filled_by(surveys, _ => lopsided_survey(method, edit rng))
   expect are_about([F64(means.count(mean => mean.low <= 100.0 <= mean.high)) / F64(surveys)], held)
-  expect are_about([F64(means.count(mean => mean.grade == :reliable)) / F64(surveys)], reliable)
+  expect means.all(mean => mean.grade == :unreliable)
 }

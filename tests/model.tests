@@ -142,17 +142,36 @@ fn Model.compare_sizes(self, effective_size: F64?, found: Estimate) {
   }
 }
 
+// Adds up each cluster's size in whole numbers, so a half is exact.
+fn Model.count_by_weight(self, question: Question) -> Int? {
+  var sizes = Map<(Int, Int), Int>()
+  for record in @members() {
+    if @single_cluster == :certainty and @clusters_in(record.stratum).size == 1 { continue }
+    sizes.get_or_insert((record.stratum, record.cluster), 0) += record.weight * match question {
+      :total => Int(record.y).abs()
+      :ratio(shift) => (record.x + shift).abs()
+      :mean | :share_below(_) | :share_above(_) => 1
+    }
+  }
+
+  (sum, squares) = (sizes.values().sum(), sizes.values().sum(size => size * size))
+  if sum == 0 { none } else { sum.mul_div(sum, squares, :half_up) }
+}
+
 // Applies the README's table of concerns. It reads the package's own numbers, once they've been
 // compared, so that a number on a threshold can't round one way there and the other way here.
-fn Model.compare_grade(self, found: Estimate, is_total: Bool, varies: Bool, is_beyond: Bool) {
+fn Model.compare_grade(self, found: Estimate, question: Question, varies: Bool, is_beyond: Bool) {
   members = @members()
   clusters = @member_clusters()
   strata = Set.of(members.map(record => record.stratum)).size
+  by_weight = @count_by_weight(question)
+  is_total = question is :total
   (error, magnitude) = (found.standard_error, found.value.abs())
 
   serious: List<(Concern, Bool)> = [
     (:few_records, members.size < 30),
     (:few_clusters, clusters < 5),
+    (:dominant_clusters, by_weight is some(count) and count < 5 and clusters >= 5),
     (:no_variation, not varies),
     (:beyond_the_data, is_beyond),
     (:very_large_error, error > 0.3 * magnitude),
@@ -162,6 +181,7 @@ fn Model.compare_grade(self, found: Estimate, is_total: Bool, varies: Bool, is_b
     (:large_error, 0.15 * magnitude < error <= 0.3 * magnitude),
     (:small_effective_size, not is_total and found.effective_size is some(size) and size < 29.5),
     (:few_comparisons, clusters - strata < 8),
+    (:uneven_clusters, by_weight is some(count) and 5 <= count <= 8 and clusters - strata >= 8),
     (:tied_values, varies and found.low == found.high),
   ]
 
@@ -190,7 +210,7 @@ fn Model.compare(self, question: Question, critical: F64, found: Estimate) {
   varies = error >= 1e-9
   is_beyond =
     question is :mean and varies and (found.low < values[0] or found.high > values[values.size - 1])
-  @compare_grade(found, question is :total, varies, is_beyond)
+  @compare_grade(found, question, varies, is_beyond)
 }
 
 // Student's t for 1 to 12 degrees of freedom, from mpmath.
@@ -240,7 +260,7 @@ fn Model.compare_percentile(self, share: F64, critical: F64, found: Estimate) {
   margin = max(lower_margin, upper_margin)
   runs_below = found.low == smallest and exceeds(margin, share)
   runs_above = found.high == largest and exceeds(margin, 1.0 - share)
-  @compare_grade(found, false, margin >= 1e-9, runs_below or runs_above)
+  @compare_grade(found, :share_below(value), margin >= 1e-9, runs_below or runs_above)
 }
 
 // Whether the jackknife is left with a denominator of 0 when it drops a record's cluster. This uses
