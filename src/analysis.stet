@@ -1,14 +1,19 @@
 // Turns the members' answers into a graded estimate. The user's closures have all been called by
 // now, so what's proved here holds whatever those do, and needn't be proved again for each one.
 
-import ./estimate { Estimate, Interval, critical_value, report }
+import ./estimate { Estimate, Interval, critical_value, heeds, report }
 import ./estimators { Observation, Plan }
 import ./percentiles
 import ./problem { Problem }
+import ./weighing { count_by_weight }
 
 pub fn total(plan: Plan, observations: [Observation], confidence: F64) -> Estimate fails Problem {
   claim if succeeds {
     is_about(result, plan, observations) and not result.concerns.has(:beyond_the_data)
+  }
+
+  claim if succeeds {
+    heeds(result, count_by_weight(plan.design, observations, is_total: true))
   }
 
   claim if 0.0 < confidence < 1.0 { succeeds or fails :overflow }
@@ -21,6 +26,10 @@ pub fn total(plan: Plan, observations: [Observation], confidence: F64) -> Estima
 
 pub fn mean(plan: Plan, observations: [Observation], confidence: F64) -> Estimate fails Problem {
   claim if succeeds { is_about(result, plan, observations) }
+  claim if succeeds {
+    heeds(result, count_by_weight(plan.design, observations, is_total: false))
+  }
+
   claim never fails :bad_value(_)
 
   critical = critical_value(plan.design, confidence)
@@ -33,6 +42,17 @@ pub fn ratio(plan: Plan, observations: [Observation], confidence: F64) -> Estima
   claim if succeeds {
     is_about(result, plan, observations.filter(one => one.value != 0.0 or one.denominator != 0.0))
       and not result.concerns.has(:beyond_the_data)
+  }
+
+  claim if succeeds {
+    heeds(
+      result,
+      count_by_weight(
+        plan.design,
+        observations.filter(one => one.value != 0.0 or one.denominator != 0.0),
+        is_total: false,
+      ),
+    )
   }
 
   claim never fails :bad_value(_)
@@ -54,6 +74,10 @@ pub fn percentile(
   confidence: F64,
 ) -> Estimate fails Problem {
   claim if succeeds { is_about(result, plan, observations) }
+  claim if succeeds {
+    heeds(result, count_by_weight(plan.design, observations, is_total: false))
+  }
+
   claim never fails :bad_value(_)
 
   if not (0.0 < percent < 100.0) { fail :bad_percent }

@@ -78,6 +78,12 @@ pub fn Interval.around_mean(
   Interval { ..interval, is_beyond_the_data }
 }
 
+// Whether the grade is as low as this count by weight calls for.
+pub spec fn heeds(found: Estimate, clusters_by_weight: Int?) -> Bool {
+  count = clusters_by_weight else return true
+  (count >= 5 or found.grade == :unreliable) and (count >= 9 or found.grade != :reliable)
+}
+
 // Grades a statistic, or fails if any of its numbers overflowed.
 pub fn report(
   design: Design,
@@ -104,6 +110,10 @@ pub fn report(
 
   claim if succeeds and Set.of(observations.map(one => one.cluster)).size < 5 {
     result.grade == :unreliable
+  }
+
+  claim if succeeds {
+    heeds(result, count_by_weight(design, observations, statistic.is_total))
   }
 
   Statistic { value, standard_error, effective_size, is_total } = statistic
