@@ -169,6 +169,13 @@ test "nor has a constant ratio whose denominators have both signs" {
   expect rate.standard_error == 0.0 and rate.concerns == [:no_variation]
 }
 
+test "nor if those denominators total less than 0" {
+  firms = List.filled_by(100, i => home("a{i}", 1.3, 0.0, F64(i) - 49.51))
+  sample = sample_of(firms, method: each(Method.all))
+  rate = sample.ratio(row => 0.7 * row.people, row => row.people)
+  expect rate.standard_error == 0.0 and rate.concerns == [:no_variation]
+}
+
 test "a large offset doesn't swamp the variation" {
   shifted = sample_of(villages()).mean(row => row.goats + 1e12)
   expect shifted.standard_error.is_near(F64(0.67).sqrt(), 1e-9)

@@ -29,16 +29,17 @@ fn strata(edit rng: random.Rng) -> List<Int> {
 }
 
 // Returns clusters whose totals all have the same ratio, though their records don't. Denominators
-// have both signs, and may nearly cancel within each cluster, or else between them.
-fn clusters_alike(edit rng: random.Rng) -> List<Record> {
+// have both signs, and may nearly cancel within each cluster, or else between them. What's left of
+// them is on the side of `sign`.
+fn clusters_alike(sign: Int, edit rng: random.Rng) -> List<Record> {
   ratio = rng.between(-9, 9)
   (within, between) = (Int(10).pow(rng.below(6)), rng.between(0, 1) * Int(10).pow(rng.below(4)))
   var records = List<Record>(), owed = 0
   for cluster, stratum in strata(edit rng) {
-    // Each total is 1 more than a multiple of the prime 41, so that no denominator comes to 0, even
-    // in the jackknife.
+    // Each total is `sign` more than a multiple of the prime 41, so that no denominator comes to 0,
+    // even in the jackknife.
     owed = if cluster % 2 == 0 { rng.between(-between, between) } else { -owed }
-    total = 41 * owed + 1
+    total = 41 * owed + sign
     (weight, y, x) = (rng.between(1, 3), rng.between(-9, 9), rng.between(-within, within))
     first = Record { stratum, cluster, weight, y, x }
     records.push(first)
@@ -54,7 +55,7 @@ fn clusters_alike(edit rng: random.Rng) -> List<Record> {
 }
 
 test "a ratio has an error bar just when its clusters differ" (seed: u64, method: Method) {
-  var rng = random.new(seed), records = clusters_alike(edit rng)
+  var rng = random.new(seed), records = clusters_alike(each(1, -1), edit rng)
   single_cluster = each(SingleCluster.certainty, :center, :average)
   alike = ratio_in(sample_of(records, single_cluster, method))
   expect alike.standard_error == 0.0 and alike.effective_size is none
