@@ -260,6 +260,16 @@ test "the jackknife can drop a cluster that has nearly all of the weight" {
   expect goats.standard_error.is_near(2.5 * F64(2.0 / 3.0).sqrt(), 1e-9)
 }
 
+test "the jackknife refuses a denominator that overflows when the rest is weighted up" {
+  homes = [
+    home("a1", 1.0, 1e300, 1e308),
+    home("a2", 1.0, 2e300, 5e307),
+    home("a3", 1.0, 9e300, 1e307),
+  ]
+  sample = sample_of(homes, method: :jackknife)
+  expect sample.ratio(row => row.goats, row => row.people) fails :overflow
+}
+
 test "the jackknife adds up changes that are each too small to tell from rounding" {
   homes = List.filled_by(100, i => home("a{i}", 1.0, 1e15 + F64(i)))
   goats = sample_of(homes, method: :jackknife).mean(row => row.goats)

@@ -124,6 +124,33 @@ test "other units give the same estimate, unless they take it to the limits of a
   }
 }
 
+// With so few clusters, weighting up the rest can overflow a total that only just fits.
+test "a ratio whose totals only just fit in a float is right, or else refused" (
+  seed: u64,
+  method: Method,
+) {
+  var rng = random.new(seed)
+  records = List.filled_by(rng.between(3, 4), cluster => Record {
+    is_urban: true,
+    cluster,
+    weight: F64(rng.between(1, 9)),
+    y: F64(64 * cluster + rng.between(1, 63)),
+    x: F64(rng.between(1, 255)),
+  })
+
+  y = largest_power(records.sum(record => record.weight * record.y)) - each(0, 1, 30)
+  x = largest_power(records.sum(record => record.weight * record.x)) - each(0, 1, 30)
+  compare(
+    Units { weight: 0, y, x },
+    y - x,
+    [y, x],
+    given => group_in(records, given, method).ratio(record => record.y, record => record.x),
+  )
+}
+
+// Returns the largest unit that this total fits in.
+fn largest_power(total: F64) -> Int { 1024 - total.frexp().1 }
+
 // Half of these are near a limit, either alone or as one of a pair.
 fn any_power(edit rng: random.Rng) -> Int {
   match rng.below(6) {
