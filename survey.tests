@@ -276,6 +276,12 @@ test "the jackknife adds up changes that are each too small to tell from roundin
   expect goats.standard_error.is_near(2.901149, 1e-6)
 }
 
+test "the jackknife measures each change from the whole sample's mean, and not from its rounding" {
+  homes = [home("a1", 1.0, 1e15), home("a2", 1.0, 1e15 + 5.0), home("a3", 1.0, 1e15 + 8.0)]
+  goats = sample_of(homes, method: :jackknife).mean(row => row.goats)
+  expect goats.standard_error.is_near(7.0 / 3.0, 1e-9)
+}
+
 // Homes with 1 to `count` goats, each in a village of its own.
 fn simple_sample(count: Size, weight: F64 = 1.0) -> Sample<Home> {
   sample_of(List.filled_by(count, i => home("a{i}", weight, F64(count - i))))

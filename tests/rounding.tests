@@ -127,3 +127,21 @@ test "the jackknife is exact however unequal the clusters are" (seed: u64) {
   expect sample.mean(_ => 0.7).standard_error == 0.0
   expect sample.ratio(record => 0.7 * F64(record.x), record => F64(record.x)).standard_error == 0.0
 }
+
+// The values are still exact as floats, and so are their residuals, since each denominator is 1 or
+// 2. But the estimate is rounded by about a hundredth.
+test "adding a large number to a mean or a ratio doesn't change the jackknife's error" (seed: u64) {
+  var rng = random.new(seed), records = List<Record>()
+  for cluster, stratum in strata(edit rng) {
+    (weight, x) = (rng.between(1, 3), Int(2).pow(rng.below(2)))
+    records.push(Record { stratum, cluster, weight, y: 10 * cluster + rng.below(10), x })
+  }
+
+  sample = sample_of(records, :center, :jackknife)
+  large = each(1e12, -1e13, 1e14)
+  mean = sample.mean(record => F64(record.y) + large)
+  expect (mean.standard_error / slow_error(records, _ => 1.0)).is_near(1.0, 1e-11)
+
+  ratio = sample.ratio(record => F64(record.y) + large * F64(record.x), record => F64(record.x))
+  expect (ratio.standard_error / slow_error(records, record => F64(record.x))).is_near(1.0, 1e-11)
+}
