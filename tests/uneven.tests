@@ -249,6 +249,17 @@ test "clusters are counted even if their sizes are too small for a float" {
   expect concerns_by_weight(sample_of(records, :certainty).total(record => record.y)) == expected
 }
 
+test "clusters are counted however far apart their sizes are" {
+  (heavy, expected) = each((4, "dominant_clusters"), (8, "uneven_clusters"), (9, ""))
+  records = List.filled_by(20, cluster => Record {
+    cluster,
+    weight: if cluster < heavy { 1e300 } else { 1e-300 },
+    y: F64(cluster),
+  })
+
+  expect concerns_by_weight(sample_of(records).mean(record => record.y)) == expected
+}
+
 test "there's no count if no size is above 0" {
   records = List.filled_by(40, cluster => Record { cluster, y: 0.0 })
   sample = sample_of(records + [Record { stratum: 1, cluster: 0, y: each(0.0, 5.0) }], :certainty)
