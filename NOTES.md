@@ -10,6 +10,9 @@
 7. I'm never told that an interval runs past my sampled values when it lies strictly between the smallest and the largest.
 8. A percentile whose interval had to stop at the end of my data is unreliable.
 9. An estimate that, counted by weight, rests on fewer than 5 clusters is always unreliable.
+10. Swapping the sides of a comparison negates the difference and mirrors its interval. The error, p-value, grade and concerns stay exactly the same.
+11. A comparison is never reliable if a side, or what tells the sides apart, rests on fewer than 30 records or 5 clusters.
+12. Each side of a comparison is exactly the estimate that I'd get alone, and groups from different samples are refused.
 
 ## Other rules
 - Labels are compared exactly, so "North" and "north " are two strata.
@@ -26,3 +29,7 @@
 - A cluster is alone in its stratum if the whole design has no other there, even one that has no members.
 - An effective size compares with a simple random sample of the whole population, drawn with replacement, that's expected to hold as many members. A percentile has the smaller of its two shares' effective sizes.
 - A ratio's sample size and grade leave out the records whose numerator and denominator are both 0.
+- A record that's in neither group doesn't tell two means apart. Values are compared exactly, so any change in one does.
+- Two samples are only the same if their labels are, and their records with a weight of 0 are in the same clusters too. The records' other fields, and their type, may differ.
+- A comparison's allowance for rounding is the sum of its two sides'. So a side that's some 1e15 times the other's error leaves the difference with an error of 0.
+- A comparison whose error is above 0 but below about 2e-308 is refused as an overflow, since its p-value would lose digits.
