@@ -1,4 +1,4 @@
-// Critical values of Student's t distribution.
+// Critical values and p-values of Student's t distribution.
 
 // Above this many degrees of freedom, a series is more accurate than the incomplete beta function.
 const series_threshold = 2000
@@ -20,7 +20,16 @@ pub fn critical_value(confidence: F64, degrees_of_freedom: Int) -> F64 {
     return solve(t => tail_area(t, degrees), tails, largest_t)
   }
 
-  from_normal(solve(z => (z / F64(2).sqrt()).erfc(), tails, largest_z), degrees)
+  from_normal(solve(normal_tail_area, tails, largest_z), degrees)
+}
+
+// Returns the share of the distribution that's at least as far from 0 as t is.
+pub fn p_value(t: F64, degrees_of_freedom: Int) -> F64 {
+  require degrees_of_freedom >= 1
+
+  degrees = F64(degrees_of_freedom)
+  if degrees_of_freedom <= series_threshold { return tail_area(t, degrees) }
+  normal_tail_area(to_normal(t, degrees))
 }
 
 // Whether a number is at least 0, and isn't -0, which would turn a quotient negative.
@@ -55,6 +64,19 @@ fn from_normal(z: F64, degrees: F64) -> F64 {
   prove if 0.0 <= z <= largest_z and 2000.0 <= degrees <= 1e19 { 0.9 <= factor <= 1e10 }
   z * factor
 }
+
+// Returns the z that has as much of the normal distribution beyond it as t has of its own. Unlike
+// the series above, this one holds far into the tails (Hill, 1970, Algorithm 395).
+fn to_normal(t: F64, degrees: F64) -> F64 {
+  a = degrees - 0.5
+  b = 48.0 * a * a
+  y = a * (t * t / degrees).log1p()
+  if y == F64.infinity() { return y }
+  correction = (((0.4 * y + 3.3) * y + 24.0) * y + 85.5) / (0.8 * y * y + 100.0 + b)
+  y.sqrt() * (1.0 + (y + 3.0 - correction) / b)
+}
+
+fn normal_tail_area(z: F64) -> F64 { (z / F64(2).sqrt()).erfc() }
 
 // Returns the share of the distribution that lies beyond -t and t.
 fn tail_area(t: F64, degrees: F64) -> F64 {
