@@ -4,14 +4,16 @@
 pub module
 
 import ./src/analysis
+import ./src/comparison { Side }
 import ./src/design { Cluster, Design }
 import ./src/estimate
-import ./src/estimators { Observation, Plan }
+import ./src/estimators { Observation, Placement, Plan }
 import ./src/problem
 import ./src/reliability
 import ./src/sums { sum_of }
 import ./src/variance
 
+pub type Comparison = comparison.Comparison
 pub type Concern = reliability.Concern
 pub type Estimate = estimate.Estimate
 pub type Grade = reliability.Grade
@@ -184,6 +186,21 @@ pub fn Sample.percentile(
   analysis.percentile(@plan, @observe(value_of, _ => 1.0), percent, confidence)
 }
 
+// Estimates this group's total of a value, minus another group's total of its own. The groups have
+// to be from the same sample, and may overlap or be the same.
+pub fn Sample.compare_totals<Row: Owned, Other: Owned>(
+  self,
+  value_of: fn(Row) -> F64?,
+  other: Sample<Other>,
+  other_value_of: fn(Other) -> F64?,
+  confidence: F64 = 0.95,
+) -> Comparison fails Problem {
+  if not @plan.is_same(other.plan) { fail :different_samples }
+  first = Side.new(@plan, @observe(value_of, _ => 1.0), confidence)
+  second = Side.new(other.plan, other.observe(other_value_of, _ => 1.0), confidence)
+  comparison.between(@plan, first, second, confidence)
+}
+
 fn enroll(draws: [Draw], single_cluster: SingleCluster, method: Method) -> (Plan, List<Member>)
     fails Problem {
   claim if draws.any(draw => draw.weight < 0.0 or not draw.weight.is_finite()) {
@@ -219,13 +236,15 @@ fn enroll(draws: [Draw], single_cluster: SingleCluster, method: Method) -> (Plan
 
   sampled = draws.map(draw => Cluster { stratum: draw.stratum, label: draw.cluster })
   whole = Design.new(sampled, single_cluster)
-  var members = List<Member>()
+  var records = List<Placement>(), members = List<Member>()
   for row, draw in draws {
     cluster = whole.clusters.position(sampled[row]) else panic("the design has every cluster")
+    records.push(Placement { cluster, weight: draw.weight })
     if draw.weight > 0.0 { members.push(Member { row, cluster, weight: draw.weight }) }
   }
 
-  (Plan { design: whole, method, total_weight: sum_of(members, member => member.weight) }, members)
+  total_weight = sum_of(members, member => member.weight)
+  (Plan { design: whole, method, total_weight, records }, members)
 }
 
 // The members are those of the first `count` records that have any weight. Each is there once, with

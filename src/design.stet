@@ -82,6 +82,19 @@ pub fn Design.degrees_of_freedom(self) -> Int {
   @clusters.size - @strata.size
 }
 
+// Whether the two have the same clusters under the same numbers, which `==` on a Set doesn't ask.
+pub fn Design.is_same(self, other: Design) -> Bool {
+  if @single_cluster != other.single_cluster or @clusters.size != other.clusters.size {
+    return false
+  }
+
+  for number in 0..@clusters.size {
+    if @clusters.key_at(number) != other.clusters.key_at(number) { return false }
+  }
+
+  true
+}
+
 // Whether the user said that this cluster was sure to be chosen.
 pub fn Design.is_certain(self, cluster: Int) -> Bool {
   @single_cluster == :certainty and @strata[@clusters.key_at(cluster).stratum].size == 1

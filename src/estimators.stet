@@ -10,12 +10,24 @@ import ./variance { Method }
 pub data Observation { cluster: Int, weight: F64, value: F64, denominator: F64 }
 
 // What a sample shares with all of its subgroups.
-pub data Plan { design: Design, method: Method, total_weight: F64 }
+pub data Plan { design: Design, method: Method, total_weight: F64, records: List<Placement> }
+
+// Where one of the user's records is in the design. Even one with a weight of 0 has a place.
+pub data Placement { cluster: Int, weight: F64 }
 
 pub data Statistic { value: F64, standard_error: F64, effective_size: F64?, is_total: Bool = false }
 
+// Each cluster's effect on an estimate, scaled so that its square is the cluster's part of the
+// variance. `rounding` is how far rounding could move them all, as a norm.
+pub data Effects { by_cluster: List<F64>, rounding: F64 }
+
 // A ratio's estimate, and the weighted total that it was divided by.
 type Ratio { value: F64, denominator: F64 }
+
+// Whether the two were made from the same strata, clusters and weights, and with the same choices.
+pub fn Plan.is_same(self, other: Plan) -> Bool {
+  @method == other.method and @records == other.records and @design.is_same(other.design)
+}
 
 pub fn total(plan: Plan, observations: [Observation]) -> Statistic fails Problem {
   claim if succeeds { is_magnitude(result.standard_error) }
@@ -72,6 +84,14 @@ pub fn ratio(plan: Plan, observations: [Observation]) -> Statistic fails Problem
       one => one.residual(value),
       denominator,
     ),
+  }
+}
+
+// A total's effects are the same by either method.
+pub fn effects_on_total(design: Design, observations: [Observation]) -> Effects {
+  Effects {
+    by_cluster: deviations_in(design, observations, one => one.value),
+    rounding: rounding_in(observations, one => one.value),
   }
 }
 

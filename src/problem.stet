@@ -13,6 +13,7 @@ pub type Problem =
   | zero_denominator_without(stratum: Text, cluster: Text)
   // The numbers are too large for a float, or too small.
   | overflow
+  | different_samples
 
 pub Problem is Shown {
   fn text(self) -> Text {
@@ -30,6 +31,7 @@ pub Problem is Shown {
       :zero_denominator_without(stratum, cluster) =>
         "the denominator is zero once cluster \"{cluster}\" of stratum \"{stratum}\" is dropped"
       :overflow => "the numbers are too large or too small to calculate with"
+      :different_samples => "the two groups are from different samples"
     }
   }
 }

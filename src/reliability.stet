@@ -38,6 +38,20 @@ pub fn concerns_about(evidence: Evidence) -> List<Concern> {
   Concern.all.filter(concern => evidence.raises(concern))
 }
 
+// What a comparison is graded by.
+pub data Contrast {
+  // The concerns of both sides.
+  of_sides: List<Concern>,
+  // These two are about the difference.
+  standard_error: F64,
+  has_width: Bool,
+}
+
+// Lists the most serious first.
+pub fn concerns_about_contrast(contrast: Contrast) -> List<Concern> {
+  Concern.all.filter(concern => contrast.raises(concern))
+}
+
 pub fn grade_for(concerns: [Concern]) -> Grade {
   claim (result == :reliable) == concerns.is_empty()
 
@@ -76,3 +90,14 @@ fn Evidence.has_few_comparisons(self) -> Bool { @clusters - @strata < 8 }
 fn Evidence.has_no_variation(self) -> Bool { @standard_error == 0.0 and @effective_size is none }
 
 fn Evidence.has_error_above(self, share: F64) -> Bool { @standard_error > share * @value.abs() }
+
+fn Contrast.raises(self, concern: Concern) -> Bool {
+  is_inherited = @of_sides.has(concern)
+  match concern {
+    // A precise difference of 0 is a good answer.
+    :very_large_error | :large_error => false
+    :no_variation => is_inherited or @standard_error == 0.0
+    :tied_values => is_inherited or (@standard_error != 0.0 and not @has_width)
+    else => is_inherited
+  }
+}

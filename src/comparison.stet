@@ -1,0 +1,95 @@
+// Compares two estimates from one sample. Their groups share clusters, so the difference's error
+// comes from each cluster's effects on both, and not from the two errors.
+
+import ./analysis
+import ./design { Design }
+import ./estimate { Estimate, Interval, critical_value }
+import ./estimators { Effects, Observation, Plan, Statistic }
+import ./problem { Problem }
+import ./reliability { Concern, Contrast, Grade, concerns_about_contrast, grade_for }
+import ./student
+import ./sums { norm }
+import ./variance
+
+pub type Comparison {
+  // Each side's estimate, just as it is alone.
+  pub readonly first: Estimate,
+  pub readonly second: Estimate,
+  // The first minus the second. The rest of the numbers are about this.
+  pub readonly difference: F64,
+  pub readonly standard_error: F64,
+  // The ends of the confidence interval.
+  pub readonly low: F64,
+  pub readonly high: F64,
+  // The sampled clusters minus the strata.
+  pub readonly degrees_of_freedom: Int,
+  // The two-sided p-value for no difference. It's none if the standard error is 0.
+  pub readonly p_value: F64?,
+  pub readonly grade: Grade,
+  // The reasons for the grade, with the most serious first. Most of them speak of a side.
+  pub readonly concerns: List<Concern>,
+}
+
+pub Comparison is Equal
+
+// What a comparison needs to know about each of its sides.
+pub data Side { estimate: Estimate, effects: Effects }
+
+// Fails just as the estimate would alone.
+pub fn Side.new(plan: Plan, observations: [Observation], confidence: F64) -> Side fails Problem {
+  Side {
+    estimate: analysis.total(plan, observations, confidence),
+    effects: estimators.effects_on_total(plan.design, observations),
+  }
+}
+
+pub fn between(plan: Plan, first: Side, second: Side, confidence: F64) -> Comparison fails Problem {
+  difference = first.estimate.value - second.estimate.value
+  standard_error = error_of_difference(plan.design, first.effects, second.effects)
+  statistic = Statistic { value: difference, standard_error, effective_size: none }
+  Interval { low, high, .. } = Interval.around(statistic, critical_value(plan.design, confidence))
+  if not (difference.is_finite()
+      and standard_error.is_finite()
+      and low.is_finite()
+      and high.is_finite()) {
+    fail :overflow
+  }
+
+  // An error that has lost digits would give a p-value that has too.
+  if 0.0 < standard_error < F64.smallest_normal() { fail :overflow }
+
+  degrees_of_freedom = plan.design.degrees_of_freedom()
+  p_value = if standard_error == 0.0 {
+    none
+  } else {
+    some(student.p_value(difference.abs() / standard_error, degrees_of_freedom))
+  }
+
+  concerns = concerns_about_contrast(Contrast {
+    of_sides: first.estimate.concerns + second.estimate.concerns,
+    standard_error,
+    has_width: low < high,
+  })
+
+  Comparison {
+    first: first.estimate,
+    second: second.estimate,
+    difference,
+    standard_error,
+    low,
+    high,
+    degrees_of_freedom,
+    p_value,
+    grade: grade_for(concerns),
+    concerns,
+  }
+}
+
+fn error_of_difference(design: Design, first: Effects, second: Effects) -> F64 {
+  gaps = List.filled_by(
+    design.clusters.size,
+    cluster => (first.by_cluster[cluster] - second.by_cluster[cluster]).abs(),
+  )
+  if norm(gaps) <= first.rounding + second.rounding { return 0.0 }
+  variance.standard_error(design, gaps)
+}
