@@ -4,7 +4,7 @@
 pub module
 
 import ./src/analysis
-import ./src/comparison { Side }
+import ./src/comparison { Kind, Side }
 import ./src/design { Cluster, Design }
 import ./src/estimate
 import ./src/estimators { Observation, Placement, Plan }
@@ -195,9 +195,52 @@ pub fn Sample.compare_totals<Row: Owned, Other: Owned>(
   other_value_of: fn(Other) -> F64?,
   confidence: F64 = 0.95,
 ) -> Comparison fails Problem {
+  @compare(:total, value_of, _ => 1.0, other, other_value_of, _ => 1.0, confidence)
+}
+
+// Estimates this group's mean minus another's, as `compare_totals` does for totals.
+pub fn Sample.compare_means<Row: Owned, Other: Owned>(
+  self,
+  value_of: fn(Row) -> F64?,
+  other: Sample<Other>,
+  other_value_of: fn(Other) -> F64?,
+  confidence: F64 = 0.95,
+) -> Comparison fails Problem {
+  @compare(:mean, value_of, _ => 1.0, other, other_value_of, _ => 1.0, confidence)
+}
+
+// Estimates this group's ratio minus another's, as `compare_totals` does for totals.
+pub fn Sample.compare_ratios<Row: Owned, Other: Owned>(
+  self,
+  numerator_of: fn(Row) -> F64?,
+  denominator_of: fn(Row) -> F64?,
+  other: Sample<Other>,
+  other_numerator_of: fn(Other) -> F64?,
+  other_denominator_of: fn(Other) -> F64?,
+  confidence: F64 = 0.95,
+) -> Comparison fails Problem {
+  @compare(
+    :ratio, numerator_of, denominator_of, other, other_numerator_of, other_denominator_of,
+    confidence,
+  )
+}
+
+fn Sample.compare<Row: Owned, Other: Owned>(
+  self,
+  kind: Kind,
+  value_of: fn(Row) -> F64?,
+  denominator_of: fn(Row) -> F64?,
+  other: Sample<Other>,
+  other_value_of: fn(Other) -> F64?,
+  other_denominator_of: fn(Other) -> F64?,
+  confidence: F64,
+) -> Comparison fails Problem {
   if not @plan.is_same(other.plan) { fail :different_samples }
-  first = Side.new(@plan, @observe(value_of, _ => 1.0), confidence)
-  second = Side.new(other.plan, other.observe(other_value_of, _ => 1.0), confidence)
+
+  // The first side is finished before the second is read, so any refusal of it comes first.
+  first = Side.new(@plan, kind, @observe(value_of, denominator_of), confidence)
+  second =
+    Side.new(other.plan, kind, other.observe(other_value_of, other_denominator_of), confidence)
   comparison.between(@plan, first, second, confidence)
 }
 

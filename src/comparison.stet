@@ -32,15 +32,27 @@ pub type Comparison {
 
 pub Comparison is Equal
 
+// Percentiles can't be compared, since ties make that interval too narrow.
+pub type Kind = total | mean | ratio
+
 // What a comparison needs to know about each of its sides.
 pub data Side { estimate: Estimate, effects: Effects }
 
 // Fails just as the estimate would alone.
-pub fn Side.new(plan: Plan, observations: [Observation], confidence: F64) -> Side fails Problem {
-  Side {
-    estimate: analysis.total(plan, observations, confidence),
-    effects: estimators.effects_on_total(plan.design, observations),
+pub fn Side.new(plan: Plan, kind: Kind, observations: [Observation], confidence: F64) -> Side
+    fails Problem {
+  alone = match kind {
+    :total => analysis.total(plan, observations, confidence)
+    :mean => analysis.mean(plan, observations, confidence)
+    :ratio => analysis.ratio(plan, observations, confidence)
   }
+
+  effects = match kind {
+    :total => estimators.effects_on_total(plan.design, observations)
+    :mean | :ratio => estimators.effects_on_ratio(plan, observations, alone.value)
+  }
+
+  Side { estimate: alone, effects }
 }
 
 pub fn between(plan: Plan, first: Side, second: Side, confidence: F64) -> Comparison fails Problem {

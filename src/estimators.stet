@@ -95,6 +95,15 @@ pub fn effects_on_total(design: Design, observations: [Observation]) -> Effects 
   }
 }
 
+// `value` is what `ratio` gave for these observations, so no denominator here is 0.
+pub fn effects_on_ratio(plan: Plan, observations: [Observation], value: F64) -> Effects {
+  found = Ratio { value, denominator: weighted_sum(observations, one => one.denominator) }
+  match plan.method {
+    :linearization => found.linearized_effects(plan.design, observations)
+    :jackknife => found.jackknife_effects(plan.design, observations)
+  }
+}
+
 fn Observation.residual(self, estimate: F64) -> F64 { @value - estimate * @denominator }
 
 // The larger of a residual's two parts, which is what its rounding error goes by.
@@ -196,6 +205,45 @@ fn Ratio.are_rounding(
   }
 
   true
+}
+
+// Rounding the denominator scales every effect alike. That can't give one estimate an error bar,
+// but it can keep two estimates' effects from canceling, so it's allowed for here.
+fn Ratio.linearized_effects(self, design: Design, observations: [Observation]) -> Effects {
+  deviations = deviations_in(design, observations, one => one.residual(@value))
+  by_cluster = deviations.map(deviation => deviation / @denominator)
+  in_residuals = @rounding_in_deviations(design, observations) / @denominator.abs()
+  in_scale = rounding_in(observations, one => one.denominator) / @denominator.abs()
+  Effects { by_cluster, rounding: in_residuals + in_scale * norm(by_cluster) }
+}
+
+// These are the changes of `jackknife_error`, but its test for rounding won't do for a comparison,
+// since two estimates' changes can cancel where their linearized effects don't.
+fn Ratio.jackknife_effects(self, design: Design, observations: [Observation]) -> Effects {
+  totals = cluster_totals(design, observations, one => one.residual(@value))
+  residuals = variance.totals_without_each(design, totals)
+  denominators = sums_without_each(design, observations, one => one.denominator)
+
+  // This adds up the same rounded totals, or every change would share an error, and those add up.
+  offset = sum_of(totals, total => total) / @denominator
+  changes =
+    List.filled_by(residuals.size, cluster => residuals[cluster] / denominators[cluster] - offset)
+
+  // The rounding in what remains is in the whole sample's estimate too. So it only reaches a change
+  // as far as the two denominators differ.
+  in_whole = rounding_in(observations, one => one.magnitude(@value)) / @denominator.abs()
+  in_residuals = sums_without_each(design, observations, one => rounding_of(one.magnitude(@value)))
+  in_denominators = sums_without_each(design, observations, one => rounding_of(one.denominator))
+  in_changes = List.filled_by(changes.size, cluster => {
+    remaining = denominators[cluster]
+    (in_residuals[cluster] / remaining * (1.0 - remaining / @denominator)).abs()
+      + (in_denominators[cluster] / remaining * changes[cluster]).abs()
+  })
+
+  Effects {
+    by_cluster: variance.jackknife_deviations(design, changes),
+    rounding: in_whole + norm(variance.jackknife_deviations(design, in_changes)),
+  }
 }
 
 fn sums_without_each(

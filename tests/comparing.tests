@@ -12,6 +12,8 @@ fn score(pupil: Pupil) -> F64 {
   )
 }
 
+fn hours(pupil: Pupil) -> F64 { F64(1 + (pupil.number + pupil.school) % 5) }
+
 fn pupils() -> List<Pupil> {
   List.filled_by(240, i => Pupil { school: i / 12, number: i % 12 })
 }
@@ -160,4 +162,98 @@ test "so is an error that's too small for one" {
     sample,
     _ => 1e-300,
   ) fails :overflow
+}
+
+// Compares the girls' mean score with the boys'.
+fn gap_in(sample: Sample<Pupil>) -> Comparison {
+  (girls, boys) = girls_and_boys(sample)
+  girls.compare_means(score, boys, score)
+}
+
+test "a gap between means can be far more precise than either of them" {
+  sample = sample_of(pupils(), method: each(Method.all))
+  gap = gap_in(sample)
+  expect gap.first.value == 126.0 and rounds_to(gap.first.standard_error, 1.39548)
+  expect gap.second.value == 124.5 and rounds_to(gap.second.standard_error, 1.32288)
+  expect matches(gap, 1.5, 0.256495) and gap.degrees_of_freedom == 19
+  expect rounds_to(gap.low, 0.963151) and rounds_to(gap.high, 2.03685)
+  expect rounds_to(gap.p_value, 1.24142e-5) and verdict(gap) == "reliable"
+
+  girls = girls_and_boys(sample).0
+  expect matches(girls.compare_means(score, sample, score), 0.75, 0.128247)
+}
+
+test "sides that are near 0 don't make their difference unreliable" {
+  (girls, boys) = girls_and_boys(sample_of(pupils(), method: each(Method.all)))
+  gap = girls.compare_means(pupil => score(pupil) - 124.0, boys, pupil => score(pupil) - 124.0)
+  expect gap.first.concerns == [:very_large_error] and gap.second.concerns == [:very_large_error]
+  expect matches(gap, 1.5, 0.256495) and rounds_to(gap.p_value, 1.24142e-5)
+  expect rounds_to(gap.low, 0.963151) and rounds_to(gap.high, 2.03685)
+  expect verdict(gap) == "reliable"
+}
+
+test "ratios are compared by the sample's method" {
+  (method, error, p_value) =
+    each((Method.linearization, 1.06768, 0.644895), (:jackknife, 1.06714, 0.644727))
+  (girls, boys) = girls_and_boys(sample_of(pupils(), method: method))
+  gap = girls.compare_ratios(score, hours, boys, score, hours)
+  expect gap.first.value == 42.0 and gap.second.value == 41.5
+  expect matches(gap, 0.5, error) and rounds_to(gap.p_value, p_value) and verdict(gap) == "reliable"
+}
+
+// Compares everyone's mean on a second test with their mean on the first.
+fn retest(method: Method, gain: fn(Pupil) -> F64) -> Comparison {
+  sample = sample_of(pupils(), method: method)
+  sample.compare_means(pupil => score(pupil) + gain(pupil), sample, score)
+}
+
+test "a precise difference of 0 is reliable" {
+  change = retest(each(Method.all), pupil => if pupil.school % 2 == 1 { 1.0 } else { -1.0 })
+  expect matches(change, 0.0, 0.229416) and change.p_value == 1.0 and verdict(change) == "reliable"
+}
+
+test "a gain that's the same for everyone has no error, and no p-value" {
+  change = retest(each(Method.all), _ => 0.1)
+  expect matches(change, 0.1, 0.0) and change.p_value is none
+  expect verdict(change) == "unreliable no_variation"
+}
+
+test "a concern that both sides have is listed once" {
+  records =
+    pupils().map(pupil => Pupil { ..pupil, weight: if pupil.school == 10 { 16.0 } else { 1.0 } })
+  gap = gap_in(sample_of(records))
+  expect matches(gap, 1.71429, 0.200396) and verdict(gap) == "unreliable dominant_clusters"
+}
+
+test "a stratum with one cluster adds to a difference's variance as the user chose" {
+  (choice, error) =
+    each((SingleCluster.certainty, 0.244381), (:center, 0.255631), (:average, 0.345607))
+  records = pupils().map(pupil => Pupil { ..pupil, district: "{pupil.school / 19}" })
+  gap = gap_in(sample_of(records, choice))
+  expect matches(gap, 1.5, error) and gap.degrees_of_freedom == 18
+}
+
+test "means and ratios are refused as they would be alone, and the first side's reason wins" {
+  sample = sample_of(pupils())
+  (girls, nobody) = (girls_and_boys(sample).0, sample.subgroup(_ => false))
+  school = sample.subgroup(pupil => pupil.school == 3)
+  expect girls.compare_means(score, nobody, score) fails :no_members
+  expect school.compare_means(score, nobody, score) fails :members_in_one_cluster(value)
+    and value == 119.5
+  expect nobody.compare_means(score, school, score) fails :no_members
+  expect nobody.compare_means(score, girls, _ => none) fails :no_members
+  expect girls.compare_ratios(score, _ => 0.0, nobody, score, hours) fails :zero_denominator
+  expect girls.compare_ratios(score, hours, school, score, _ => none) fails :bad_value(36)
+}
+
+test "girls can only be compared with the boys of a sample that was made in the same way" {
+  girls = girls_and_boys(sample_of(pupils())).0
+  for other in [sample_of(pupils(), method: :jackknife), sample_of(pupils()[..239])] {
+    boys = girls_and_boys(other).1
+    expect girls.compare_means(score, boys, score) fails :different_samples
+    expect girls.compare_ratios(score, hours, boys, score, hours) fails :different_samples
+  }
+
+  twin = girls_and_boys(sample_of(pupils())).1
+  expect girls.compare_means(score, twin, score) == gap_in(sample_of(pupils()))
 }
