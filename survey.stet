@@ -238,10 +238,20 @@ fn Sample.compare<Row: Owned, Other: Owned>(
   if not @plan.is_same(other.plan) { fail :different_samples }
 
   // The first side is finished before the second is read, so any refusal of it comes first.
-  first = Side.new(@plan, kind, @observe(value_of, denominator_of), confidence)
-  second =
-    Side.new(other.plan, kind, other.observe(other_value_of, other_denominator_of), confidence)
+  first = @side(kind, value_of, denominator_of, confidence)
+  second = other.side(kind, other_value_of, other_denominator_of, confidence)
   comparison.between(@plan, first, second, confidence)
+}
+
+fn Sample.side(
+  self,
+  kind: Kind,
+  value_of: fn(Row) -> F64?,
+  denominator_of: fn(Row) -> F64?,
+  confidence: F64,
+) -> Side fails Problem {
+  rows = @members.map(member => member.row)
+  Side.new(@plan, kind, rows, @observe(value_of, denominator_of), confidence)
 }
 
 fn enroll(draws: [Draw], single_cluster: SingleCluster, method: Method) -> (Plan, List<Member>)

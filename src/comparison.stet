@@ -32,15 +32,29 @@ pub type Comparison {
 
 pub Comparison is Equal
 
-// Percentiles can't be compared, since ties make that interval too narrow.
-pub type Kind = total | mean | ratio
+// What one record says on one side. The denominators of a total and a mean are all 1.
+pub data Answer { value: F64, denominator: F64 }
 
-// What a comparison needs to know about each of its sides.
-pub data Side { estimate: Estimate, effects: Effects }
+// What's compared, and what a record outside the group counts as. Percentiles can't be compared,
+// since ties make that interval too narrow.
+pub table Kind | outside: Answer? {
+  total        | Answer { value: 0.0, denominator: 1.0 }
+  mean         | none
+  ratio        | Answer { value: 0.0, denominator: 0.0 }
+}
 
-// Fails just as the estimate would alone.
-pub fn Side.new(plan: Plan, kind: Kind, observations: [Observation], confidence: F64) -> Side
-    fails Problem {
+// What a comparison needs to know about each of its sides. There's an answer for every record of
+// the sample, by its index.
+pub data Side { estimate: Estimate, effects: Effects, answers: List<Answer?> }
+
+// `rows` has the index of each observation's record. This fails just as the estimate would alone.
+pub fn Side.new(
+  plan: Plan,
+  kind: Kind,
+  rows: [Int],
+  observations: [Observation],
+  confidence: F64,
+) -> Side fails Problem {
   alone = match kind {
     :total => analysis.total(plan, observations, confidence)
     :mean => analysis.mean(plan, observations, confidence)
@@ -52,7 +66,12 @@ pub fn Side.new(plan: Plan, kind: Kind, observations: [Observation], confidence:
     :mean | :ratio => estimators.effects_on_ratio(plan, observations, alone.value)
   }
 
-  Side { estimate: alone, effects }
+  var answers = List.filled(plan.records.size, kind.outside)
+  for at, one in observations {
+    answers[rows[at]] = Answer { value: one.value, denominator: one.denominator }
+  }
+
+  Side { estimate: alone, effects, answers }
 }
 
 pub fn between(plan: Plan, first: Side, second: Side, confidence: F64) -> Comparison fails Problem {
@@ -77,10 +96,13 @@ pub fn between(plan: Plan, first: Side, second: Side, confidence: F64) -> Compar
     some(student.p_value(difference.abs() / standard_error, degrees_of_freedom))
   }
 
+  differing = clusters_of_differences(plan, first.answers, second.answers)
   concerns = concerns_about_contrast(Contrast {
     of_sides: first.estimate.concerns + second.estimate.concerns,
     standard_error,
     has_width: low < high,
+    records: differing.size,
+    clusters: Set.of(differing).size,
   })
 
   Comparison {
@@ -104,4 +126,15 @@ fn error_of_difference(design: Design, first: Effects, second: Effects) -> F64 {
   )
   if norm(gaps) <= first.rounding + second.rounding { return 0.0 }
   variance.standard_error(design, gaps)
+}
+
+// Returns the cluster of each record that tells the sides apart. One with no weight is in neither
+// group, so it never does.
+fn clusters_of_differences(plan: Plan, first: [Answer?], second: [Answer?]) -> List<Int> {
+  var clusters = List<Int>()
+  for row, record in plan.records {
+    if first[row] != second[row] { clusters.push(record.cluster) }
+  }
+
+  clusters
 }

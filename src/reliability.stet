@@ -7,6 +7,7 @@ pub table Concern      | grade: Grade | reason: Str {
   few_records          | :unreliable  | "fewer than 30 records"
   few_clusters         | :unreliable  | "records from fewer than 5 clusters"
   dominant_clusters    | :unreliable  | "counted by weight, it rests on fewer than 5 clusters"
+  few_differences      | :unreliable  | "the sides differ in fewer than 30 records or 5 clusters"
   no_variation         | :unreliable  | "no variation between clusters"
   beyond_the_data      | :unreliable  | "the interval runs past the sampled values"
   very_large_error     | :unreliable  | "standard error above 30% of the estimate"
@@ -45,6 +46,9 @@ pub data Contrast {
   // These two are about the difference.
   standard_error: F64,
   has_width: Bool,
+  // These count the records that tell the sides apart, and the clusters that hold them.
+  records: Size,
+  clusters: Size,
 }
 
 // Lists the most serious first.
@@ -65,6 +69,7 @@ fn Evidence.raises(self, concern: Concern) -> Bool {
     :few_clusters => @has_few_clusters()
     :dominant_clusters =>
       @clusters_by_weight is some(count) and count < 5 and not @has_few_clusters()
+    :few_differences => false
     :no_variation => @has_no_variation()
     :beyond_the_data => @is_beyond_the_data
     :very_large_error => @has_error_above(0.3)
@@ -96,6 +101,7 @@ fn Contrast.raises(self, concern: Concern) -> Bool {
   match concern {
     // A precise difference of 0 is a good answer.
     :very_large_error | :large_error => false
+    :few_differences => @records < 30 or @clusters < 5
     :no_variation => is_inherited or @standard_error == 0.0
     :tied_values => is_inherited or (@standard_error != 0.0 and not @has_width)
     else => is_inherited

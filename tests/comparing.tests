@@ -1,6 +1,6 @@
 // Comparisons whose answers are known, mostly from one survey of 20 schools with 12 pupils each.
 
-import survey { Comparison, Draw, Method, Problem, Sample, SingleCluster }
+import survey { Comparison, Concern, Draw, Method, Problem, Sample, SingleCluster }
 
 data Pupil { district: Text = "", school: Int, number: Int, weight: F64 = 1.0 }
 
@@ -256,4 +256,71 @@ test "girls can only be compared with the boys of a sample that was made in the 
 
   twin = girls_and_boys(sample_of(pupils())).1
   expect girls.compare_means(score, twin, score) == gap_in(sample_of(pupils()))
+}
+
+// Only the chosen pupils change, and each gains 1.
+fn retest_where(method: Method, gains: fn(Pupil) -> Bool) -> Comparison {
+  retest(method, pupil => if gains(pupil) { 1.0 } else { 0.0 })
+}
+
+fn Pupil.is_among_thirty(self) -> Bool { @school < 5 and @number < 6 }
+
+test "a change in 30 records from 5 clusters is enough, and one fewer of either isn't" {
+  method = each(Method.all)
+  enough = retest_where(method, pupil => pupil.is_among_thirty())
+  expect matches(enough, 0.125, 0.0496700) and verdict(enough) == "reliable"
+
+  short = retest_where(method, pupil => pupil.is_among_thirty() and pupil.school + pupil.number > 0)
+  expect verdict(short) == "unreliable few_differences"
+  expect verdict(retest_where(method, pupil => pupil.school < 4)) == "unreliable few_differences"
+  expect Concern.few_differences.reason == "the sides differ in fewer than 30 records or 5 clusters"
+}
+
+test "groups that are nearly the same have few differences" {
+  sample = sample_of(pupils(), method: each(Method.all))
+  gap = sample.compare_means(score, sample.subgroup(pupil => pupil.school != 19), score)
+  expect verdict(gap) == "unreliable few_differences"
+}
+
+test "a record with no weight, or in neither group, doesn't tell the sides apart" {
+  records = pupils().map(pupil => Pupil {
+    ..pupil,
+    weight: if pupil.school + pupil.number == 0 { 0.0 } else { 1.0 },
+  })
+
+  group = sample_of(records).subgroup(pupil => pupil.number < 10)
+  change = group.compare_means(
+    pupil => score(pupil) + if pupil.is_among_thirty() or pupil.number >= 10 { 1.0 } else { 0.0 },
+    group,
+    score,
+  )
+  expect verdict(change) == "unreliable few_differences"
+}
+
+test "a member with a value of 0 is like an outsider for a total, and 0 over 0 is for a ratio" {
+  sample = sample_of(pupils())
+  girls = girls_and_boys(sample).0
+  expect verdict(sample.compare_totals(girls_score, girls, score))
+    == "unreliable few_differences no_variation"
+  expect verdict(sample.compare_ratios(girls_score, girls_score, girls, score, score))
+    .contains("few_differences")
+  expect verdict(sample.compare_ratios(girls_score, hours, girls, score, hours)) == "reliable"
+  expect verdict(sample.compare_means(girls_score, girls, score)) == "reliable"
+}
+
+fn girls_score(pupil: Pupil) -> F64 {
+  if pupil.is_girl() { score(pupil) } else { 0.0 }
+}
+
+test "a ratio's sides can differ in their denominators alone" {
+  sample = sample_of(pupils())
+  gap = sample.compare_ratios(score, hours, sample, score, pupil => hours(pupil) + 1.0)
+  expect verdict(gap) == "reliable"
+}
+
+test "few differences are listed just after dominant clusters" {
+  sample = sample_of(pupils()
+    .map(pupil => Pupil { ..pupil, weight: if pupil.school == 10 { 16.0 } else { 1.0 } }))
+  expect verdict(sample.compare_means(score, sample, score))
+    == "unreliable dominant_clusters few_differences no_variation"
 }
