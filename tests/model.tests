@@ -1,8 +1,9 @@
 // Compares the package with the textbook's formulas, written the slow way. The jackknife here
 // really does reweight every record and estimate again.
 
+import math { pi }
 import random
-import survey { Concern, Draw, Estimate, Method, Sample, SingleCluster }
+import survey { Comparison, Concern, Draw, Estimate, Method, Problem, Sample, SingleCluster }
 
 type Small = Int where 0 <= it <= 3
 
@@ -57,8 +58,8 @@ fn Model.score(self, question: Question, is_chosen: fn(Record) -> Bool) -> F64 {
     .sum(((record, z)) => if is_chosen(record) { F64(record.weight) * z } else { 0.0 })
 }
 
-// Returns one cluster's part of the variance.
-fn Model.contribution(self, question: Question, stratum: Int, cluster: Int) -> F64 {
+// Returns one cluster's effect on the estimate, whose square is its part of the variance.
+fn Model.effect(self, question: Question, stratum: Int, cluster: Int) -> F64 {
   is_alone = @clusters_in(stratum).size == 1
   if is_alone and @single_cluster != :center { return 0.0 }
 
@@ -68,7 +69,7 @@ fn Model.contribution(self, question: Question, stratum: Int, cluster: Int) -> F
   if @method == :linearization {
     own = @score(question, record => record.stratum == stratum and record.cluster == cluster)
     pool = @score(question, record => is_alone or record.stratum == stratum)
-    return factor * (own - pool / n).powi(2)
+    return factor.sqrt() * (own - pool / n)
   }
 
   replicate = @reweighted(question, record => {
@@ -76,12 +77,16 @@ fn Model.contribution(self, question: Question, stratum: Int, cluster: Int) -> F
     if is_alone or record.stratum == stratum { n / (n - 1.0) } else { 1.0 }
   })
 
-  factor * ((n - 1.0) / n * (replicate - @value(question))).powi(2)
+  factor.sqrt() * (n - 1.0) / n * (replicate - @value(question))
 }
 
 fn Model.standard_error(self, question: Question) -> F64 {
-  variance = @strata()
-    .sum(stratum => @clusters_in(stratum).sum(cluster => @contribution(question, stratum, cluster)))
+  @error_from((stratum, cluster) => @effect(question, stratum, cluster))
+}
+
+fn Model.error_from(self, effect: fn(Int, Int) -> F64) -> F64 {
+  variance =
+    @strata().sum(stratum => @clusters_in(stratum).sum(cluster => effect(stratum, cluster).powi(2)))
   if @single_cluster != :average { return variance.sqrt() }
   alone = @strata().count(stratum => @clusters_in(stratum).size == 1)
   (variance + F64(alone) * variance / F64(@strata().size - alone)).sqrt()
@@ -403,4 +408,159 @@ test "samples that come close to being reliable agree with the model" (seed: u64
   })
 
   Model { records, single_cluster: :average, method }.compare_everything()
+}
+
+// The two sides of a comparison. Their records have the same strata, clusters and weights.
+data Sides { first: Model, second: Model }
+
+fn Model.group(self) -> Sample<Record> { @sample().subgroup(record => record.is_member) }
+
+fn Model.alone(self, question: Question, confidence: F64) -> Estimate fails Problem {
+  match question {
+    :total => @group().total(record => F64(record.y), confidence)
+    :ratio(shift) => ratio_of(@group(), shift, 1.0, confidence)
+    else => @group().mean(record => F64(record.y), confidence)
+  }
+}
+
+fn Sides.ask(self, question: Question, confidence: F64) -> Comparison fails Problem {
+  (first, second) = (@first.group(), @second.group())
+  match question {
+    :total =>
+      first.compare_totals(record => F64(record.y), second, record => F64(record.y), confidence)
+    :ratio(shift) => first.compare_ratios(
+      record => F64(record.y),
+      record => F64(record.x + shift),
+      second,
+      record => F64(record.y),
+      record => F64(record.x + shift),
+      confidence,
+    )
+    else =>
+      first.compare_means(record => F64(record.y), second, record => F64(record.y), confidence)
+  }
+}
+
+fn Sides.differing(self, question: Question) -> List<Record> {
+  var records = List<Record>()
+  for row, one in @first.records {
+    other = @second.records[row]
+    differs = match question {
+      :total => one.answer(question).0 != other.answer(question).0
+      :ratio(_) => one.answer(question) != other.answer(question)
+      else => one.is_member != other.is_member or (one.is_member and one.y != other.y)
+    }
+
+    if one.weight > 0 and differs { records.push(one) }
+  }
+
+  records
+}
+
+// The share of Student's t that's beyond -t and t, by a finite series (Abramowitz and Stegun,
+// 26.7.3 and 26.7.4).
+fn slow_p_value(t: F64, degrees: Int) -> F64 {
+  angle = (t.abs() / F64(degrees).sqrt()).atan()
+  var sum = 0.0, term = angle.sin() * angle.cos().powi(degrees % 2)
+  for power in degrees % 2..degrees - 1 by 2 {
+    sum += term
+    term *= angle.cos().powi(2) * F64(power + 1) / F64(power + 2)
+  }
+
+  1.0 - if degrees % 2 == 0 { sum } else { 2.0 / pi * (angle + sum) }
+}
+
+// Checks every field of a comparison, or else its refusal.
+fn Sides.check(self, question: Question, confidence: F64, critical: F64) {
+  (first, second) = (
+    @first.alone(question, confidence),
+    @second.alone(question, confidence),
+  ) catch reason {
+    expect @ask(question, confidence) fails problem and problem == reason
+    return
+  }
+
+  found = @ask(question, confidence)
+  expect found.first == first and found.second == second
+
+  difference = @first.value(question) - @second.value(question)
+  error = @first.error_from(
+    (stratum, cluster) => @first.effect(question, stratum, cluster)
+      - @second.effect(question, stratum, cluster)
+  )
+  degrees = @first.cluster_count() - @first.strata().size
+  expect found.difference.is_near(difference, 1e-9) and found.degrees_of_freedom == degrees
+  expect found.standard_error.is_near(error, 1e-9)
+  expect found.low.is_near(difference - critical * error, 1e-9 * (1.0 + error))
+  expect found.high.is_near(difference + critical * error, 1e-9 * (1.0 + error))
+  if error < 1e-9 {
+    expect found.standard_error == 0.0 and found.p_value is none
+  } else {
+    expect found.p_value is some(p) and p.is_near(slow_p_value(difference / error, degrees), 1e-9)
+  }
+
+  differing = @differing(question)
+  clusters = Set.of(differing.map(record => (record.stratum, record.cluster))).size
+  var concerns = Set.of(first.concerns + second.concerns)
+  concerns.remove_all(Set.of([Concern.large_error, :very_large_error]))
+  if differing.size < 30 or clusters < 5 { concerns.add(:few_differences) }
+  if error < 1e-9 { concerns.add(:no_variation) }
+  expect found.concerns == concerns.keys().sorted_by(concern => Int(concern))
+  expect Int(found.grade) == (concerns.map(concern => Int(concern.grade)).max() else 0)
+}
+
+fn Sides.check_everything(self) {
+  _ = @first.sample() catch _ { return }  // The tests above check these refusals.
+  for (confidence, critical) in @first.levels() {
+    for question in [Question.total, :mean, :ratio(1), :ratio(0), :ratio(-1)] {
+      @check(question, confidence, critical)
+    }
+  }
+}
+
+// The second side has the first's records, but these replace some of their answers.
+data Change { y: i8, x: Small, is_member: Bool }
+
+fn Model.against(self, changes: [Change?]) -> Sides {
+  var second = self
+  for row, edit record in second.records {
+    if row < changes.size and changes[row] is some(change) {
+      record = Record { ..record, y: change.y, x: change.x, is_member: change.is_member }
+    }
+  }
+
+  Sides { first: self, second }
+}
+
+test "comparisons in small and odd samples agree with the model" (
+  model: Model,
+  changes: List<Change?>,
+) {
+  model.against(changes).check_everything()
+}
+
+// The changes reach from none of the records to all, and are in some or all of the clusters.
+test "comparisons that come close to being reliable agree with the model" (
+  seed: u64,
+  method: Method,
+) {
+  var rng = random.new(seed)
+  strata = rng.between(2, 4)
+  records = List.filled_by(rng.between(60, 130), _ => Record {
+    stratum: rng.below(strata),
+    cluster: rng.below(4),
+    weight: rng.below(4),
+    y: i8(rng.between(-3, 9)),
+    x: rng.below(4),
+    is_member: rng.chance(0.8),
+  }) + [Record { stratum: 3, cluster: 0, weight: 2, y: 5, x: 2, is_member: true }]
+
+  (share, reach) = (rng.float().sqrt(), rng.between(3, 12))
+  changes = records.map(record => {
+    if 4 * record.stratum + record.cluster >= reach or not rng.chance(share) { return none }
+    some(Change { y: i8(rng.between(-3, 9)), x: rng.below(4), is_member: rng.chance(0.8) })
+  })
+
+  single_cluster = [SingleCluster.certainty, :center, :average][rng.below(3)]
+  Model { records, single_cluster, method }.against(changes).check_everything()
 }
