@@ -77,6 +77,17 @@ test "a difference whose interval rounds to a point calls for caution, though it
   expect gap.standard_error > 0.0 and verdict(gap) == "caution tied_values"
 }
 
+test "so does a side whose interval does, though the difference's doesn't" {
+  sample = sample_of(pupils())
+  gap = sample.compare_totals(
+    pupil => score(pupil) + 1e9,
+    sample,
+    pupil => 1e9 - score(pupil),
+    1e-9,
+  )
+  expect gap.low < gap.high and verdict(gap) == "caution tied_values"
+}
+
 test "an empty group's total can be compared, but not reliably" {
   sample = sample_of(pupils())
   gap = sample.compare_totals(score, sample.subgroup(_ => false), score)

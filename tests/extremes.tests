@@ -1,7 +1,7 @@
 // Gives the package floats of every size, where the model's plain arithmetic can't follow.
 
 import random
-import survey { Draw, Estimate, Method, Problem, Sample, SingleCluster }
+import survey { Comparison, Draw, Estimate, Method, Problem, Sample, SingleCluster }
 
 type Small = Int where 0 <= it <= 3
 type Fraction = F64 where 0.0 < it < 1.0
@@ -86,14 +86,7 @@ test "other units give the same estimate, unless they take it to the limits of a
   method: Method,
 ) {
   var rng = random.new(seed)
-  records = List.filled_by(40, i => Record {
-    is_urban: i < 20,
-    cluster: i % 4,
-    weight: F64(rng.between(1, 9)),
-    y: F64(rng.between(1, 255)),
-    x: F64(rng.between(1, 9)),
-  })
-
+  records = whole_numbers(edit rng)
   units = Units { weight: any_power(edit rng), y: any_power(edit rng), x: any_power(edit rng) }
   Units { weight, y, x } = units
   compare(
@@ -178,4 +171,147 @@ fn group_in(records: [Record], units: Units, method: Method) -> Sample<Record> {
   )
 
   sample.subgroup(record => record.is_urban or record.cluster > 0)
+}
+
+type Kind = total | mean | ratio
+
+fn alone(kind: Kind, group: Sample<Record>, confidence: F64) -> Estimate fails Problem {
+  match kind {
+    :total => group.total(record => record.y, confidence)
+    :mean => group.mean(record => record.y, confidence)
+    :ratio => group.ratio(record => record.y, record => record.x, confidence)
+  }
+}
+
+fn between(
+  kind: Kind,
+  first: Sample<Record>,
+  second: Sample<Record>,
+  confidence: F64 = 0.95,
+) -> Comparison fails Problem {
+  match kind {
+    :total => first.compare_totals(record => record.y, second, record => record.y, confidence)
+    :mean => first.compare_means(record => record.y, second, record => record.y, confidence)
+    :ratio => first.compare_ratios(
+      record => record.y,
+      record => record.x,
+      second,
+      record => record.y,
+      record => record.x,
+      confidence,
+    )
+  }
+}
+
+// If both sides can be estimated, a comparison may only be refused as an overflow.
+fn check_both_ways(kind: Kind, first: Sample<Record>, second: Sample<Record>, confidence: F64) {
+  sides = (alone(kind, first, confidence), alone(kind, second, confidence)) catch reason {
+    expect between(kind, first, second, confidence) fails problem and problem == reason
+    return
+  }
+
+  found = between(kind, first, second, confidence) catch problem {
+    expect problem == :overflow
+    expect between(kind, second, first, confidence) fails :overflow
+    return
+  }
+
+  expect (found.first, found.second) == sides
+  expect [found.low, found.high, found.standard_error].all(number => number.is_finite())
+  expect found.low <= found.difference <= found.high
+  expect (found.p_value is some(p) and 0.0 <= p <= 1.0) == (found.standard_error > 0.0)
+
+  swapped = between(kind, second, first, confidence)
+  expect (swapped.difference, swapped.low, swapped.high)
+    == (-found.difference, -found.high, -found.low)
+  expect (swapped.standard_error, swapped.p_value) == (found.standard_error, found.p_value)
+  expect (swapped.grade, swapped.concerns) == (found.grade, found.concerns)
+}
+
+fn sample_of(records: [Record], single_cluster: SingleCluster, method: Method) -> Sample<Record> {
+  Sample<Record>.new(
+    records,
+    record => Draw {
+      stratum: "{record.is_urban}",
+      cluster: "{record.cluster}",
+      weight: record.weight.abs(),
+    },
+    single_cluster,
+    method,
+  )
+}
+
+test "whatever the floats, swapping the sides of a comparison only mirrors it" (
+  records: List<Record>,
+  single_cluster: SingleCluster,
+  method: Method,
+  confidence: Fraction,
+) {
+  first = sample_of(records, single_cluster, method) catch _ { return }
+  flipped = sample_of(
+    records.map(record => Record { ..record, y: record.x, x: record.y }),
+    single_cluster,
+    method,
+  )
+  usable = first.subgroup(record => record.y.is_finite() and record.x.is_finite())
+  for kind in Kind.all {
+    check_both_ways(kind, first, flipped, 0.95)
+    check_both_ways(
+      kind,
+      usable,
+      flipped.subgroup(record => record.y.is_finite() and record.x > 0.0),
+      confidence,
+    )
+  }
+}
+
+fn whole_numbers(edit rng: random.Rng) -> List<Record> {
+  List.filled_by(40, i => Record {
+    is_urban: i < 20,
+    cluster: i % 4,
+    weight: F64(rng.between(1, 9)),
+    y: F64(rng.between(1, 255)),
+    x: F64(rng.between(1, 9)),
+  })
+}
+
+test "other units give the same comparison, unless they take it to the limits of a float" (
+  seed: u64,
+  method: Method,
+  kind: Kind,
+) {
+  var rng = random.new(seed)
+  before = whole_numbers(edit rng)
+  after = before.map(record => Record { ..record, y: F64(rng.between(1, 255)), x: 10.0 - record.x })
+  units = Units { weight: any_power(edit rng), y: any_power(edit rng), x: any_power(edit rng) }
+  (first, second) = (group_in(before, units, method), group_in(after, units, method))
+  check_both_ways(kind, first, second, 0.95)
+
+  Units { weight, y, x } = units
+  (power, powers) = match kind {
+    :total => (weight + y, [weight, y, weight + y][..])
+    :mean => (y, [weight, y, weight + y][..])
+    :ratio => (y - x, [weight, y, x, weight + y, weight + x, y - x][..])
+  }
+
+  found = between(kind, first, second) catch :overflow {
+    expect powers.any(other => other.abs() > 1000)
+    return
+  }
+
+  ones = Units { weight: 0, y: 0, x: 0 }
+  plain = between(kind, group_in(before, ones, method), group_in(after, ones, method))
+  for (number, expected) in [
+    (found.difference, plain.difference),
+    (found.standard_error, plain.standard_error),
+    (found.low, plain.low),
+    (found.high, plain.high),
+  ] {
+    expect number.ldexp(-power).is_near(expected, 1e-12 * plain.first.value)
+  }
+
+  expect found.p_value is some(p)
+    and plain.p_value is some(expected)
+    and p.is_near(expected, 1e-9 * expected)
+  expect found.concerns == plain.concerns
 }

@@ -2,7 +2,7 @@
 // numbers, so the right answer is known, and are passed in units that floats can't hold exactly.
 
 import random
-import survey { Draw, Estimate, Method, Sample, SingleCluster }
+import survey { Comparison, Draw, Estimate, Method, Sample, SingleCluster }
 
 data Record { stratum: Int, cluster: Int, weight: Int, y: Int, x: Int }
 
@@ -86,9 +86,13 @@ fn lopsided_clusters(edit rng: random.Rng) -> List<Record> {
 // The jackknife for a ratio, which sums the records again without each cluster. Every term is above
 // 0, so plain sums lose nothing. A cluster that's alone is compared with the whole sample.
 fn slow_error(records: [Record], x_of: fn(Record) -> F64) -> F64 {
+  slow_deviations(records, x_of).sum(deviation => deviation.powi(2)).sqrt()
+}
+
+fn slow_deviations(records: [Record], x_of: fn(Record) -> F64) -> List<F64> {
   clusters = Set.of(records.map(record => (record.stratum, record.cluster))).keys()
   whole = reweighted(records, x_of, _ => 1.0)
-  var variance = 0.0
+  var deviations = List<F64>()
   for (stratum, cluster) in clusters {
     in_stratum = clusters.count(other => other.0 == stratum)
     is_alone = in_stratum == 1
@@ -98,10 +102,10 @@ fn slow_error(records: [Record], x_of: fn(Record) -> F64) -> F64 {
       if is_alone or record.stratum == stratum { n / (n - 1.0) } else { 1.0 }
     })
 
-    variance += ((n - 1.0) / n).powi(if is_alone { 2 } else { 1 }) * (replicate - whole).powi(2)
+    deviations.push(((n - 1.0) / n).pow(if is_alone { 1.0 } else { 0.5 }) * (replicate - whole))
   }
 
-  variance.sqrt()
+  deviations
 }
 
 fn reweighted(records: [Record], x_of: fn(Record) -> F64, factor: fn(Record) -> F64) -> F64 {
@@ -144,4 +148,130 @@ test "adding a large number to a mean or a ratio doesn't change the jackknife's 
 
   ratio = sample.ratio(record => F64(record.y) + large * F64(record.x), record => F64(record.x))
   expect (ratio.standard_error / slow_error(records, record => F64(record.x))).is_near(1.0, 1e-11)
+}
+
+// Compares a ratio with itself in other units, plus `gain`. Only what `extra_of` adds to the second
+// side's numerators can make the clusters' effects differ.
+fn against_itself(sample: Sample<Record>, gain: F64, extra_of: fn(Record) -> F64) -> Comparison {
+  sample.compare_ratios(
+    record => 0.7 * F64(record.y),
+    record => 0.1 * F64(record.x),
+    sample,
+    record => 2.1 * F64(record.y) + 0.3 * gain * F64(record.x) + extra_of(record),
+    record => 0.3 * F64(record.x),
+  )
+}
+
+test "a difference has an error bar just when the clusters' effects differ" (
+  seed: u64,
+  method: Method,
+) {
+  var rng = random.new(seed), records = clusters_alike(each(1, -1), edit rng)
+
+  // Each side gets an error of its own, and its numerators may cancel too.
+  spread = Int(10).pow(rng.below(7))
+  for at in 0..records.size / 4 {
+    change = rng.between(-spread, spread)
+    records[4 * at + 1].y += change
+    records[4 * at + 3].y -= change
+  }
+
+  sample = sample_of(records, each(SingleCluster.certainty, :center, :average), method)
+  alike = against_itself(sample, each(0.0, 0.1), _ => 0.0)
+  expect alike.standard_error == 0.0 and alike.p_value is none
+  expect alike.concerns.has(:no_variation)
+
+  compared = records.filter(record => records.count(other => other.stratum == record.stratum) > 2)
+  odd = compared[rng.below(compared.size)]
+  unlike = against_itself(sample, 0.0, record => if record == odd { F64(spread) } else { 0.0 })
+  expect unlike.standard_error > 0.0 and unlike.p_value is not none
+}
+
+test "unequal clusters give a constant difference no error, and the jackknife stays exact" (
+  seed: u64,
+) {
+  var rng = random.new(seed)
+  records = lopsided_clusters(edit rng)
+  for method in Method.all {
+    sample = sample_of(records, :center, method)
+    expect against_itself(sample, 0.1, _ => 0.0).standard_error == 0.0
+    expect sample.compare_means(
+      record => F64(record.y) + 0.1,
+      sample,
+      record => F64(record.y),
+    ).standard_error == 0.0
+    expect sample.compare_totals(
+      record => 0.1 * F64(record.y),
+      sample,
+      record => F64(record.y) / 10.0,
+    ).standard_error == 0.0
+  }
+
+  sample = sample_of(records, :center, :jackknife)
+  gap = sample.compare_ratios(
+    record => F64(record.y),
+    _ => 1.0,
+    sample,
+    record => F64(record.y),
+    record => F64(record.x),
+  )
+  (first, second) =
+    (slow_deviations(records, _ => 1.0), slow_deviations(records, record => F64(record.x)))
+  expected = List.filled_by(first.size, at => (first[at] - second[at]).powi(2)).sum().sqrt()
+  expect gap.standard_error.is_near(
+    expected,
+    1e-12 * (gap.first.value + gap.second.value + expected),
+  )
+}
+
+fn one_each(ys: [Int], xs: [Int]) -> List<Record> {
+  List.filled_by(ys.size, at => Record { stratum: 0, cluster: at, weight: 1, y: ys[at], x: xs[at] })
+}
+
+test "the jackknife's changes can cancel where the linearized effects don't" {
+  // On both sides, dropping each cluster in turn moves the ratio by 1, 0 and -1, times the unit.
+  (method, unit) = (each(Method.all), F64(each(1..30)) / 7.0)
+  first = sample_of(one_each([1, 3, 5], [1, 1, 1]), :refuse, method)
+  second = sample_of(one_each([2, 10, 8], [1, 2, 1]), :refuse, method)
+  gap = first.compare_ratios(
+    record => unit * F64(record.y),
+    record => F64(record.x),
+    second,
+    record => unit * F64(record.y),
+    record => F64(record.x),
+  )
+  expect (gap.standard_error == 0.0) == (method == :jackknife)
+}
+
+test "rounding that repeats in many clusters doesn't add up to an error bar" {
+  records = List.filled_by(30_000, i => Record {
+    stratum: 0,
+    cluster: i / 2,
+    weight: 1,
+    y: [-9, -2, 7, 4][i % 4],
+    x: 1,
+  })
+
+  sample = sample_of(records, :refuse, each(Method.all))
+  for gain in [0.1, 0.2, 0.3, 0.7] {
+    expect against_itself(sample, gain, _ => 0.0).standard_error == 0.0
+  }
+}
+
+test "a large offset doesn't hide a difference's error, however small each cluster's effect is" {
+  records = List.filled_by(1000, i => Record { stratum: 0, cluster: i, weight: 1, y: i, x: 1 })
+  sample = sample_of(records, :refuse, each(Method.all))
+  gap = sample.compare_means(
+    record => 1e15 + F64(2 * record.y),
+    sample,
+    record => 1e15 + F64(record.y),
+  )
+  expect gap.standard_error.is_near(F64(1001.0 / 12.0).sqrt(), 1e-9)
+}
+
+// The denominators nearly cancel, either in the whole sample or once its last cluster is dropped.
+test "two constant ratios differ with no error, though their denominators have both signs" {
+  xs = List.filled_by(100, i => 100 * i - 4949) + [each(0, 1_000_000)]
+  sample = sample_of(one_each(xs, xs), :refuse, each(Method.all))
+  expect against_itself(sample, F64(each(1..10)) / 10.0, _ => 0.0).standard_error == 0.0
 }
