@@ -31,6 +31,7 @@ fn main() {
   }
 
   check_other_estimates(sample)
+  check_comparisons(sample)
 }
 
 // Each of these five closures is called once for each member, and answers differently every time.
@@ -43,6 +44,25 @@ fn check_other_estimates(sample: Sample<Int>) {
   ratio = half.ratio(_ => next(edit calls), _ => next(edit others)).value
   if [calls, others] != [2500, 500] or [mean, median, ratio] != [1250.5, 1750.0, 2250.5 / 250.5] {
     panic("{calls} and {others} calls gave {mean}, {median} and {ratio}")
+  }
+}
+
+// Each side's closures are called once for each of its members, too.
+fn check_comparisons(sample: Sample<Int>) {
+  var a = 0, b = 0, c = 0, d = 0
+  half = sample.subgroup(n => n < 500)
+  totals = sample.compare_totals(_ => next(edit a), half, _ => next(edit b)).difference
+  means = sample.compare_means(_ => next(edit a), half, _ => next(edit b)).difference
+  ratios = sample.compare_ratios(
+    _ => next(edit a),
+    _ => next(edit c),
+    half,
+    _ => next(edit b),
+    _ => next(edit d),
+  ).difference
+  if [a, b, c, d] != [3000, 1500, 1000, 500]
+      or [totals, means, ratios] != [375_250.0, 750.0, 2500.5 / 500.5 - 1250.5 / 250.5] {
+    panic("{[a, b, c, d]} calls gave {totals}, {means} and {ratios}")
   }
 }
 

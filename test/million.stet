@@ -1,7 +1,8 @@
-// Runs every estimator on a million records, first in large clusters and then with a cluster for
-// each record, where a jackknife that summed the records again for each would never finish.
+// Runs every estimator and comparison on a million records, first in large clusters and then with a
+// cluster for each record, where a jackknife that summed the records again for each would never
+// finish.
 
-import survey { Draw, Estimate, Method, Sample }
+import survey { Comparison, Draw, Estimate, Method, Sample }
 
 const records = 1_000_000
 
@@ -9,19 +10,26 @@ fn main() {
   for cluster_size in [1000, 1] {
     for method in Method.all {
       started = Clock.monotonic()
-      check_estimates(cluster_size, method)
-      Console.print("clusters of {cluster_size}, {method.name}: {Clock.monotonic() - started}")
+      sample = numbers(cluster_size, method)
+      check_estimates(sample, cluster_size)
+      estimated = Clock.monotonic()
+      check_comparisons(sample, cluster_size)
+      Console.print("clusters of {cluster_size}, {method.name}: {estimated - started}")
+      Console.print("  and four comparisons: {Clock.monotonic() - estimated}")
     }
   }
 }
 
 // The records are the numbers from 0 up, and each cluster is a run of them.
-fn check_estimates(cluster_size: Int, method: Method) {
-  sample = Sample<Int>.new(
+fn numbers(cluster_size: Int, method: Method) -> Sample<Int> {
+  Sample<Int>.new(
     List.filled_by(records, n => n),
     n => Draw { cluster: "{n / cluster_size}", weight: 0.1 },
     method: method,
   )
+}
+
+fn check_estimates(sample: Sample<Int>, cluster_size: Int) {
   clusters = F64(records / cluster_size)
   error = F64(cluster_size) * ((clusters + 1.0) / 12.0).sqrt()
   check("mean", sample.mean(n => F64(n)), 499_999.5, error, 1e-9)
@@ -41,5 +49,25 @@ fn check(name: Str, found: Estimate, value: F64, error: F64, error_tolerance: F6
   if not (found.value.is_near(value, 1e-12 * value)
       and found.standard_error.is_near(error, error_tolerance * error)) {
     panic("{name} is {found.value} with error {found.standard_error}, not {value} with {error}")
+  }
+}
+
+// Three times each number, against the number itself, leaves twice its estimate and its error.
+fn check_comparisons(sample: Sample<Int>, cluster_size: Int) {
+  error = F64(cluster_size) * ((F64(records / cluster_size) + 1.0) / 12.0).sqrt()
+  means = sample.compare_means(n => F64(3 * n), sample, n => F64(n))
+  check_gap("means", means, 999_999.0, 2.0 * error)
+  totals = sample.compare_totals(n => F64(3 * n), sample, n => F64(n))
+  check_gap("totals", totals, 999_999.0 * 1e5, 2.0 * error * 1e5)
+  ratios = sample.compare_ratios(n => F64(3 * n), _ => 2.0, sample, n => F64(n), _ => 2.0)
+  check_gap("ratios", ratios, 499_999.5, error)
+  gain = sample.compare_means(n => F64(n) + 1000.1, sample, n => F64(n))
+  check_gap("a constant gain", gain, 1000.1, 0.0)
+}
+
+fn check_gap(name: Str, found: Comparison, difference: F64, error: F64) {
+  if not (found.difference.is_near(difference, 1e-12 * difference)
+      and found.standard_error.is_near(error, 1e-9 * error)) {
+    panic("{name} gave {found.difference} with error {found.standard_error}")
   }
 }

@@ -148,3 +148,38 @@ test "a cluster with most of the weight fools linearization, but not the grade" 
   expect are_about([F64(means.count(mean => mean.low <= 100.0 <= mean.high)) / F64(surveys)], held)
   expect means.all(mean => mean.grade == :unreliable)
 }
+
+// Keen pupils share their schools with the others, so the two sides' errors go together.
+test "intervals for a difference hold the truth about 95% of the time, and p-values agree" {
+  set_time_limit(120s)
+  method = each(Method.all)
+  var rng = random.new(1)
+  schools = population(edit rng)
+  pupils = schools.flat_map(school => school)
+  keen = truths(pupils.filter(pupil => pupil.hours > 3.0))
+  others = truths(pupils.filter(pupil => pupil.hours <= 3.0))
+  var hits = List.filled(3, 0)
+  for _ in 0..surveys {
+    sample = Sample<Interview>.new(interview(schools, 1, edit rng), row => row.draw, method: method)
+    first = sample.subgroup(row => row.pupil.hours > 3.0)
+    second = sample.subgroup(row => row.pupil.hours <= 3.0)
+    gaps = [
+      first.compare_totals(row => row.pupil.score, second, row => row.pupil.score),
+      first.compare_means(row => row.pupil.score, second, row => row.pupil.score),
+      first.compare_ratios(
+        row => row.pupil.score,
+        row => row.pupil.hours,
+        second,
+        row => row.pupil.score,
+        row => row.pupil.hours,
+      ),
+    ]
+
+    for i, gap in gaps {
+      if gap.low <= keen[i] - others[i] <= gap.high { hits[i] += 1 }
+      expect gap.p_value is some(p) and (p > 0.05) == (gap.low < 0.0 < gap.high)
+    }
+  }
+
+  expect are_about(hits.map(count => F64(count) / F64(surveys)), 0.95)
+}
