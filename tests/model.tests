@@ -470,6 +470,12 @@ fn slow_p_value(t: F64, degrees: Int) -> F64 {
   1.0 - if degrees % 2 == 0 { sum } else { 2.0 / pi * (angle + sum) }
 }
 
+fn mirrors(one: Comparison, other: Comparison) -> Bool {
+  (one.difference, one.low, one.high) == (-other.difference, -other.high, -other.low)
+    and (one.standard_error, one.p_value) == (other.standard_error, other.p_value)
+    and (one.grade, one.concerns) == (other.grade, other.concerns)
+}
+
 // Checks every field of a comparison, or else its refusal.
 fn Sides.check(self, question: Question, confidence: F64, critical: F64) {
   (first, second) = (
@@ -482,6 +488,7 @@ fn Sides.check(self, question: Question, confidence: F64, critical: F64) {
 
   found = @ask(question, confidence)
   expect found.first == first and found.second == second
+  expect mirrors(found, Sides { first: @second, second: @first }.ask(question, confidence))
 
   difference = @first.value(question) - @second.value(question)
   error = @first.error_from(
