@@ -4,7 +4,7 @@
 // carries its own answer to every closure, and the claims hold for any list of them. That covers
 // every function that you could pass, if its result depends on its record alone.
 
-import ./survey { Draw, Estimate, Method, Problem, Sample, SingleCluster }
+import ./survey { Comparison, Draw, Estimate, Method, Problem, Sample, SingleCluster }
 
 pub data Record { draw: Draw, is_member: Bool, key: Int, value: F64?, denominator: F64? }
 pub type Question = total | mean | ratio | percentile(percent: F64)
@@ -59,6 +59,44 @@ pub fn analyze(
 // This call has `subgroups_by` prove its own claims for any keys.
 pub fn split(sample: Sample<Record>) -> Map<Int, Sample<Record>> {
   sample.subgroups_by(record => record.key)
+}
+
+pub type Compared = totals | means | ratios
+pub data Survey { records: List<Record>, single_cluster: SingleCluster, method: Method }
+
+// Goes all the way from two lists of records to a comparison of a subgroup of each.
+pub fn compare(one: Survey, other: Survey, compared: Compared, confidence: F64) -> Comparison
+    fails Problem {
+  // Records of different surveys are never paired up.
+  claim if succeeds {
+    one.method == other.method
+      and one.single_cluster == other.single_cluster
+      and one.records.size == other.records.size
+      and every row, record in one.records { record.draw == other.records[row].draw }
+  }
+
+  first = group_of(one)
+  second = group_of(other)
+  match compared {
+    :totals =>
+      first.compare_totals(record => record.value, second, record => record.value, confidence)
+    :means =>
+      first.compare_means(record => record.value, second, record => record.value, confidence)
+    :ratios => first.compare_ratios(
+      record => record.value,
+      record => record.denominator,
+      second,
+      record => record.value,
+      record => record.denominator,
+      confidence,
+    )
+  }
+}
+
+fn group_of(given: Survey) -> Sample<Record> fails Problem {
+  sample =
+    Sample<Record>.new(given.records, record => record.draw, given.single_cluster, given.method)
+  sample.subgroup(record => record.is_member)
 }
 
 spec fn Record.counts(self) -> Bool { @is_member and @draw.weight > 0.0 }

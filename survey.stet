@@ -4,7 +4,7 @@
 pub module
 
 import ./src/analysis
-import ./src/comparison { Kind, Side }
+import ./src/comparison { Answer, Kind, Side, are_few }
 import ./src/design { Cluster, Design }
 import ./src/estimate
 import ./src/estimators { Observation, Placement, Plan }
@@ -55,6 +55,7 @@ pub fn Sample.new(
 
   claim if succeeds {
     has_just_their_clusters(result.plan.design, rows.map(draw_of))
+      and are_placed(rows.map(draw_of), result.plan.design, result.plan.records)
   }
 
   claim if succeeds {
@@ -235,11 +236,36 @@ fn Sample.compare<Row: Owned, Other: Owned>(
   other_denominator_of: fn(Other) -> F64?,
   confidence: F64,
 ) -> Comparison fails Problem {
+  claim if not @plan.is_same(other.plan) { fails :different_samples }
+  claim if succeeds {
+    result.degrees_of_freedom == @plan.design.degrees_of_freedom()
+  }
+
+  claim if succeeds and (@members.size < 30 or other.members.size < 30) {
+    result.grade == :unreliable
+  }
+
+  claim if succeeds {
+    result.concerns.has(:few_differences) == are_few(
+      @plan,
+      range_list(0, @plan.records.size).filter(
+        row => @answer_at(row, kind, value_of, denominator_of)
+          != other.answer_at(row, kind, other_value_of, other_denominator_of)
+      ),
+    )
+  }
+
   if not @plan.is_same(other.plan) { fail :different_samples }
 
   // The first side is finished before the second is read, so any refusal of it comes first.
   first = @side(kind, value_of, denominator_of, confidence)
   second = other.side(kind, other_value_of, other_denominator_of, confidence)
+  proof filter_same(
+    range_list(0, @plan.records.size),
+    row => first.answers[row] != second.answers[row],
+    row => @answer_at(row, kind, value_of, denominator_of)
+      != other.answer_at(row, kind, other_value_of, other_denominator_of),
+  )
   comparison.between(@plan, first, second, confidence)
 }
 
@@ -250,8 +276,44 @@ fn Sample.side(
   denominator_of: fn(Row) -> F64?,
   confidence: F64,
 ) -> Side fails Problem {
+  claim if succeeds { result.estimate.sample_size <= @members.size }
+  claim if succeeds {
+    result.answers.size == @plan.records.size and every row, answer in result.answers {
+      answer == @answer_at(row, kind, value_of, denominator_of)
+    }
+  }
+
   rows = @members.map(member => member.row)
-  Side.new(@plan, kind, rows, @observe(value_of, denominator_of), confidence)
+  observations = @observe(value_of, denominator_of)
+  prove every at, one in observations {
+    @answer_at(rows[at], kind, value_of, denominator_of)
+      == Answer { value: one.value, denominator: one.denominator }
+  }
+
+  prove every row: Int {
+    rows[..observations.size].has(row) == @members.any(member => member.row == row)
+  }
+
+  Side.new(@plan, kind, rows, observations, confidence)
+}
+
+// What a record counts as, on this side of a comparison.
+spec fn Sample.answer_at(
+  self,
+  row: Int,
+  kind: Kind,
+  value_of: fn(Row) -> F64?,
+  denominator_of: fn(Row) -> F64?,
+) -> Answer? {
+  if @members.any(member => member.row == row) {
+    return Answer { value: try value_of(@rows[row]), denominator: try denominator_of(@rows[row]) }
+  }
+
+  match kind {
+    :total => Answer { value: 0.0, denominator: 1.0 }
+    :mean => none
+    :ratio => Answer { value: 0.0, denominator: 0.0 }
+  }
 }
 
 fn enroll(draws: [Draw], single_cluster: SingleCluster, method: Method) -> (Plan, List<Member>)
@@ -272,6 +334,7 @@ fn enroll(draws: [Draw], single_cluster: SingleCluster, method: Method) -> (Plan
 
   // Even a record with no weight puts its cluster in the design.
   claim if succeeds { has_just_their_clusters(result.0.design, draws) }
+  claim if succeeds { are_placed(draws, result.0.design, result.0.records) }
 
   claim if succeeds and single_cluster == :refuse {
     every draw in draws { shares_its_stratum(draws, draw) }
@@ -317,6 +380,16 @@ spec fn are_enrolled(draws: [Draw], count: Int, whole: Design, members: [Member]
         and whole.clusters.key_at(member.cluster).stratum == draws[member.row].stratum
         and whole.clusters.key_at(member.cluster).label == draws[member.row].cluster
     }
+}
+
+// Every record has its own weight, and the number of its own cluster.
+spec fn are_placed(draws: [Draw], whole: Design, records: [Placement]) -> Bool {
+  records.size == draws.size and every row, record in records {
+    record.weight == draws[row].weight
+      and 0 <= record.cluster < whole.clusters.size
+      and whole.clusters.key_at(record.cluster).stratum == draws[row].stratum
+      and whole.clusters.key_at(record.cluster).label == draws[row].cluster
+  }
 }
 
 spec fn has_just_their_clusters(whole: Design, draws: [Draw]) -> Bool {

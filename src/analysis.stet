@@ -88,10 +88,11 @@ pub fn percentile(
 
 // Whether the estimate has the whole design's degrees of freedom, and a size and a grade that are
 // true to these observations.
-spec fn is_about(found: Estimate, plan: Plan, observations: [Observation]) -> Bool {
+pub spec fn is_about(found: Estimate, plan: Plan, observations: [Observation]) -> Bool {
   found.degrees_of_freedom == plan.design.clusters.size - plan.design.strata.size
     and found.sample_size == observations.size
-    and (found.grade == :unreliable or Set.of(observations.map(one => one.cluster)).size >= 5)
+    and ((found.grade == :unreliable and found.concerns.has(:few_clusters))
+      or Set.of(observations.map(one => one.cluster)).size >= 5)
     and not (found.concerns.has(:beyond_the_data)
       and observations.any(one => one.value < found.low)
       and observations.any(one => one.value > found.high))

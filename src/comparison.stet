@@ -1,7 +1,7 @@
 // Compares two estimates from one sample. Their groups share clusters, so the difference's error
 // comes from each cluster's effects on both, and not from the two errors.
 
-import ./analysis
+import ./analysis { is_about }
 import ./design { Design }
 import ./estimate { Estimate, Interval, critical_value }
 import ./estimators { Effects, Observation, Plan, Statistic }
@@ -29,6 +29,18 @@ pub type Comparison {
   // The reasons for the grade, with the most serious first. Most of them speak of a side.
   pub readonly concerns: List<Concern>,
 }
+  claim @difference == @first.value - @second.value
+  claim @low <= @difference <= @high and @low.is_finite() and @high.is_finite()
+  claim @standard_error >= 0.0 and @standard_error.is_finite()
+  claim (@p_value is none) == (@standard_error == 0.0)
+  claim (@grade == :reliable) == @concerns.is_empty()
+  claim if @concerns.any(concern => concern.grade == :unreliable) { @grade == :unreliable }
+  claim not @concerns.has(:large_error) and not @concerns.has(:very_large_error)
+  claim every concern in @first.concerns + @second.concerns {
+    @concerns.has(concern) or concern == :large_error or concern == :very_large_error
+  }
+  claim if @first.sample_size < 30 or @second.sample_size < 30 { @grade == :unreliable }
+  claim if @grade == :reliable { @standard_error > 0.0 and @low < @high }
 
 pub Comparison is Equal
 
@@ -55,6 +67,17 @@ pub fn Side.new(
   observations: [Observation],
   confidence: F64,
 ) -> Side fails Problem {
+  claim if succeeds and kind != :ratio { is_about(result.estimate, plan, observations) }
+  claim if succeeds and kind == :ratio {
+    is_about(
+      result.estimate,
+      plan,
+      observations.filter(one => one.value != 0.0 or one.denominator != 0.0),
+    )
+  }
+
+  claim if succeeds { has_answers(result.answers, plan, kind, rows, observations) }
+
   alone = match kind {
     :total => analysis.total(plan, observations, confidence)
     :mean => analysis.mean(plan, observations, confidence)
@@ -68,13 +91,52 @@ pub fn Side.new(
 
   var answers = List.filled(plan.records.size, kind.outside)
   for at, one in observations {
+    invariant has_answers(answers, plan, kind, rows, observations[..at])
+
     answers[rows[at]] = Answer { value: one.value, denominator: one.denominator }
   }
 
   Side { estimate: alone, effects, answers }
 }
 
+// Each record has its own observation's answer, or if it has none, an outsider's.
+pub spec fn has_answers(
+  answers: [Answer?],
+  plan: Plan,
+  kind: Kind,
+  rows: [Int],
+  observations: [Observation],
+) -> Bool {
+  answers.size == plan.records.size
+    and observations.size <= rows.size
+    and every row, answer in answers {
+      if rows[..observations.size].has(row) {
+        any at, one in observations {
+          rows[at] == row
+            and identical(answer, some(Answer { value: one.value, denominator: one.denominator }))
+        }
+      } else {
+        identical(answer, kind.outside)
+      }
+    }
+}
+
 pub fn between(plan: Plan, first: Side, second: Side, confidence: F64) -> Comparison fails Problem {
+  claim if succeeds {
+    identical(result.first, first.estimate)
+      and identical(result.second, second.estimate)
+      and result.degrees_of_freedom == plan.design.clusters.size - plan.design.strata.size
+  }
+
+  claim if succeeds {
+    result.concerns.has(:few_differences) == are_few(
+      plan,
+      range_list(0, plan.records.size).filter(row => first.answers[row] != second.answers[row]),
+    )
+  }
+
+  claim if 0.0 < confidence < 1.0 { succeeds or fails :overflow }
+
   difference = first.estimate.value - second.estimate.value
   standard_error = error_of_difference(plan.design, first.effects, second.effects)
   statistic = Statistic { value: difference, standard_error, effective_size: none }
@@ -119,10 +181,15 @@ pub fn between(plan: Plan, first: Side, second: Side, confidence: F64) -> Compar
   }
 }
 
+// Whether these records are fewer than 30, or lie in fewer than 5 clusters.
+pub spec fn are_few(plan: Plan, rows: [Int]) -> Bool {
+  rows.size < 30 or Set.of(rows.map(row => plan.records[row].cluster)).size < 5
+}
+
 fn error_of_difference(design: Design, first: Effects, second: Effects) -> F64 {
   gaps = List.filled_by(
     design.clusters.size,
-    cluster => (first.by_cluster[cluster] - second.by_cluster[cluster]).abs(),
+    cluster => first.by_cluster[cluster] - second.by_cluster[cluster],
   )
   if norm(gaps) <= first.rounding + second.rounding { return 0.0 }
   variance.standard_error(design, gaps)
@@ -131,6 +198,10 @@ fn error_of_difference(design: Design, first: Effects, second: Effects) -> F64 {
 // Returns the cluster of each record that tells the sides apart. One with no weight is in neither
 // group, so it never does.
 fn clusters_of_differences(plan: Plan, first: [Answer?], second: [Answer?]) -> List<Int> {
+  claim result == range_list(0, plan.records.size)
+    .filter(row => first[row] != second[row])
+    .map(row => plan.records[row].cluster)
+
   var clusters = List<Int>()
   for row, record in plan.records {
     if first[row] != second[row] { clusters.push(record.cluster) }

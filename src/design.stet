@@ -84,6 +84,9 @@ pub fn Design.degrees_of_freedom(self) -> Int {
 
 // Whether the two have the same clusters under the same numbers, which `==` on a Set doesn't ask.
 pub fn Design.is_same(self, other: Design) -> Bool {
+  claim result
+    == (@single_cluster == other.single_cluster and @clusters.keys() == other.clusters.keys())
+
   if @single_cluster != other.single_cluster or @clusters.size != other.clusters.size {
     return false
   }

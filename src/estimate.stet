@@ -29,7 +29,8 @@ pub type Estimate {
   claim @standard_error >= 0.0 and @standard_error.is_finite()
   claim if @effective_size is some(size) { size.is_finite() }
   claim (@grade == :reliable) == @concerns.is_empty()
-  claim if @sample_size < 30 { @grade == :unreliable }
+  claim if @sample_size < 30 { @grade == :unreliable and @concerns.has(:few_records) }
+  claim not @concerns.has(:few_differences)
   claim if @grade == :reliable { 0.0 < @standard_error <= 0.15 * @value.abs() }
   claim if @grade == :reliable { @low < @high }
 
@@ -109,7 +110,7 @@ pub fn report(
   }
 
   claim if succeeds and Set.of(observations.map(one => one.cluster)).size < 5 {
-    result.grade == :unreliable
+    result.grade == :unreliable and result.concerns.has(:few_clusters)
   }
 
   claim if succeeds {

@@ -55,11 +55,11 @@ fn check(name: Str, found: Estimate, value: F64, error: F64, error_tolerance: F6
 // Three times each number, against the number itself, leaves twice its estimate and its error.
 fn check_comparisons(sample: Sample<Int>, cluster_size: Int) {
   error = F64(cluster_size) * ((F64(records / cluster_size) + 1.0) / 12.0).sqrt()
-  means = sample.compare_means(n => F64(3 * n), sample, n => F64(n))
+  means = sample.compare_means(n => 3.0 * F64(n), sample, n => F64(n))
   check_gap("means", means, 999_999.0, 2.0 * error)
-  totals = sample.compare_totals(n => F64(3 * n), sample, n => F64(n))
+  totals = sample.compare_totals(n => 3.0 * F64(n), sample, n => F64(n))
   check_gap("totals", totals, 999_999.0 * 1e5, 2.0 * error * 1e5)
-  ratios = sample.compare_ratios(n => F64(3 * n), _ => 2.0, sample, n => F64(n), _ => 2.0)
+  ratios = sample.compare_ratios(n => 3.0 * F64(n), _ => 2.0, sample, n => F64(n), _ => 2.0)
   check_gap("ratios", ratios, 499_999.5, error)
   gain = sample.compare_means(n => F64(n) + 1000.1, sample, n => F64(n))
   check_gap("a constant gain", gain, 1000.1, 0.0)
