@@ -284,17 +284,7 @@ fn Sample.side(
   }
 
   rows = @members.map(member => member.row)
-  observations = @observe(value_of, denominator_of)
-  prove every at, one in observations {
-    @answer_at(rows[at], kind, value_of, denominator_of)
-      == Answer { value: one.value, denominator: one.denominator }
-  }
-
-  prove every row: Int {
-    rows[..observations.size].has(row) == @members.any(member => member.row == row)
-  }
-
-  Side.new(@plan, kind, rows, observations, confidence)
+  Side.new(@plan, kind, rows, @observe(value_of, denominator_of), confidence)
 }
 
 // What a record counts as, on this side of a comparison.

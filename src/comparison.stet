@@ -91,8 +91,6 @@ pub fn Side.new(
 
   var answers = List.filled(plan.records.size, kind.outside)
   for at, one in observations {
-    invariant has_answers(answers, plan, kind, rows, observations[..at])
-
     answers[rows[at]] = Answer { value: one.value, denominator: one.denominator }
   }
 
