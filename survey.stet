@@ -42,11 +42,16 @@ type Member { row: Int, cluster: Int, weight: F64 }
 // Takes every record of the survey, in any order. It fails if a stratum has only one cluster,
 // unless `single_cluster` says how to handle that. Don't filter the records first, since that
 // loses clusters. Use `subgroup`.
+//
+// `counts` says how many clusters the population has in any of the strata, which narrows the error
+// bars where many of them were sampled. That suits clusters that were drawn with equal chances and
+// surveyed whole, and can otherwise make errors too small.
 pub fn Sample.new(
   take rows: List<Row>,
   draw_of: fn(Row) -> Draw,
   single_cluster: SingleCluster = :refuse,
   method: Method = :linearization,
+  counts: Map<Text, Int> = Map(),
 ) -> Sample<Row> fails Problem {
   claim if succeeds {
     identical(result.rows.value, rows)
@@ -62,10 +67,10 @@ pub fn Sample.new(
     result.plan.method == method and result.plan.design.single_cluster == single_cluster
   }
 
-  claim if enroll(rows.map(draw_of), single_cluster, method) succeeds { never fails }
+  claim if enroll(rows.map(draw_of), single_cluster, method, counts) succeeds { never fails }
   claim never fails :bad_value(_)
 
-  (plan, members) = enroll(rows.map(draw_of), single_cluster, method)
+  (plan, members) = enroll(rows.map(draw_of), single_cluster, method, counts)
   Sample { rows: Frozen.of(rows), plan: Frozen.of(plan), members }
 }
 
@@ -306,8 +311,12 @@ spec fn Sample.answer_at(
   }
 }
 
-fn enroll(draws: [Draw], single_cluster: SingleCluster, method: Method) -> (Plan, List<Member>)
-    fails Problem {
+fn enroll(
+  draws: [Draw],
+  single_cluster: SingleCluster,
+  method: Method,
+  counts: Map<Text, Int>,
+) -> (Plan, List<Member>) fails Problem {
   claim if draws.any(draw => draw.weight < 0.0 or not draw.weight.is_finite()) {
     fails :bad_weight(_)
   }
@@ -333,6 +342,7 @@ fn enroll(draws: [Draw], single_cluster: SingleCluster, method: Method) -> (Plan
   claim if draws.all(draw => draw.weight >= 0.0 and draw.weight.is_finite())
       and any draw in draws { shares_its_stratum(draws, draw) } {
     succeeds
+      or (fails :bad_count(stratum) and counts.has(stratum))
       or (single_cluster == :refuse and any draw in draws { not shares_its_stratum(draws, draw) })
   }
 
@@ -341,7 +351,7 @@ fn enroll(draws: [Draw], single_cluster: SingleCluster, method: Method) -> (Plan
   }
 
   sampled = draws.map(draw => Cluster { stratum: draw.stratum, label: draw.cluster })
-  whole = Design.new(sampled, single_cluster)
+  whole = Design.new(sampled, single_cluster).with_counts(counts)
   var records = List<Placement>(), members = List<Member>()
   for row, draw in draws {
     cluster = whole.clusters.position(sampled[row]) else panic("the design has every cluster")

@@ -22,6 +22,8 @@ pub type Design {
   // The numbers of each stratum's clusters.
   pub readonly strata: Map<Text, List<Int>>,
   pub readonly single_cluster: SingleCluster,
+  // How many clusters the population has, in each stratum that the user gave a count for.
+  pub readonly counts: Map<Text, Int> = Map(),
 }
   claim @clusters.size > @strata.size
   // A cluster is only ever compared with the others of its own stratum.
@@ -76,18 +78,34 @@ pub fn Design.new(sampled: [Cluster], single_cluster: SingleCluster) -> Design f
   Design { clusters, strata, single_cluster }
 }
 
+// Fails for the first count that can't be right.
+pub fn Design.with_counts(take self, counts: Map<Text, Int>) -> Design fails Problem {
+  for stratum, count in counts {
+    if not (@strata.get(stratum) is some(sampled) and sampled.size <= count) {
+      fail :bad_count(stratum)
+    }
+  }
+
+  Design { ..self, counts }
+}
+
 pub fn Design.degrees_of_freedom(self) -> Int {
   claim result == @clusters.size - @strata.size and result >= 1
 
   @clusters.size - @strata.size
 }
 
-// Whether the two have the same clusters under the same numbers, which `==` on a Set doesn't ask.
+// Whether the two have the same choices and counts, and the same clusters under the same numbers,
+// which `==` on a Set doesn't ask.
 pub fn Design.is_same(self, other: Design) -> Bool {
   claim result
-    == (@single_cluster == other.single_cluster and @clusters.keys() == other.clusters.keys())
+    == (@single_cluster == other.single_cluster
+      and @counts == other.counts
+      and @clusters.keys() == other.clusters.keys())
 
-  if @single_cluster != other.single_cluster or @clusters.size != other.clusters.size {
+  if @single_cluster != other.single_cluster
+      or @counts != other.counts
+      or @clusters.size != other.clusters.size {
     return false
   }
 

@@ -24,7 +24,7 @@ pub data Effects { by_cluster: List<F64>, rounding: F64 }
 // A ratio's estimate, and the weighted total that it was divided by.
 type Ratio { value: F64, denominator: F64 }
 
-// Whether the two were made from the same strata, clusters and weights, and with the same choices.
+// Whether the two were made from the same strata, clusters, weights, choices and counts.
 pub fn Plan.is_same(self, other: Plan) -> Bool {
   @method == other.method and @records == other.records and @design.is_same(other.design)
 }

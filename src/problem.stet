@@ -14,6 +14,8 @@ pub type Problem =
   // The numbers are too large for a float, or too small.
   | overflow
   | different_samples
+  // The count is below the stratum's sampled clusters, or no record names the stratum.
+  | bad_count(stratum: Text)
 
 pub Problem is Shown {
   fn text(self) -> Text {
@@ -32,6 +34,8 @@ pub Problem is Shown {
         "the denominator is zero once cluster \"{cluster}\" of stratum \"{stratum}\" is dropped"
       :overflow => "the numbers are too large or too small to calculate with"
       :different_samples => "the two groups are from different samples"
+      :bad_count(stratum) =>
+        "stratum \"{stratum}\" has a count, but no records, or more sampled clusters than that"
     }
   }
 }
