@@ -1,6 +1,7 @@
 // Which clusters were sampled, and from which strata.
 
 import ./problem { Problem }
+import ./sums { sum_of }
 
 // A cluster's label only has to be unique in its stratum, since many surveys number the clusters
 // of each stratum from 1.
@@ -24,6 +25,8 @@ pub type Design {
   pub readonly single_cluster: SingleCluster,
   // How many clusters the population has, in each stratum that the user gave a count for.
   pub readonly counts: Map<Text, Int> = Map(),
+  // What each cluster's deviation is multiplied by, to allow for those. It's empty without any.
+  pub readonly corrections: List<F64> = [],
 }
   claim @clusters.size > @strata.size
   // A cluster is only ever compared with the others of its own stratum.
@@ -86,7 +89,35 @@ pub fn Design.with_counts(take self, counts: Map<Text, Int>) -> Design fails Pro
     }
   }
 
-  Design { ..self, counts }
+  corrections = if counts.is_empty() { List<F64>() } else { @corrections_for(counts) }
+  Design { ..self, counts, corrections }
+}
+
+// A stratum's part of a variance is multiplied by the share of its clusters that weren't sampled.
+// Under `average`, each lone cluster's stratum borrows an equal slice of every measured one's part,
+// and multiplies that by its own share.
+fn Design.corrections_for(self, counts: Map<Text, Int>) -> List<F64> {
+  var borrowed = 0.0
+  if @single_cluster == :average {
+    lone = @strata.filter_map((stratum, sampled) => {
+      if sampled.size == 1 { some(unsampled_share(1, counts.get(stratum))) } else { none }
+    })
+
+    borrowed = sum_of(lone, share => share) / F64(@strata.size - lone.size)
+  }
+
+  var corrections = List.filled(@clusters.size, 0.0)
+  for stratum, sampled in @strata {
+    correction = (unsampled_share(sampled.size, counts.get(stratum)) + borrowed).sqrt()
+    for cluster in sampled { corrections[cluster] = correction }
+  }
+
+  corrections
+}
+
+// Subtracting whole numbers first keeps every digit, even if nearly all were sampled.
+fn unsampled_share(sampled: Size, count: Int?) -> F64 {
+  if count is some(all) { F64(all - sampled) / F64(all) } else { 1.0 }
 }
 
 pub fn Design.degrees_of_freedom(self) -> Int {

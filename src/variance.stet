@@ -87,6 +87,10 @@ pub fn standard_error(design: Design, by_cluster: [F64]) -> F64 {
 
   claim is_magnitude(result)
 
+  if not design.corrections.is_empty() {
+    return norm(List.filled_by(by_cluster.size, at => design.corrections[at] * by_cluster[at]))
+  }
+
   error = norm(by_cluster)
   if design.single_cluster != :average { return error }
   measured_strata = design.strata.count((_, clusters) => clusters.size > 1)

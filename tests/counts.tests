@@ -1,7 +1,7 @@
 // Samples that have counts of their strata's clusters. Most are of one survey, of 8 schools in the
 // north and 12 in the south, with 12 pupils each.
 
-import survey { Comparison, Draw, Method, Problem, Sample, SingleCluster }
+import survey { Comparison, Draw, Estimate, Method, Problem, Sample, SingleCluster }
 
 data Pupil { district: Text, school: Int, number: Int, weight: F64 = 1.0 }
 
@@ -12,6 +12,8 @@ fn score(pupil: Pupil) -> F64 {
     90 + pupil.school + 10 * (pupil.number / 2) + if pupil.is_girl() { pupil.school % 4 } else { 0 }
   )
 }
+
+fn hours(pupil: Pupil) -> F64 { F64(1 + (pupil.number + pupil.school) % 5) }
 
 fn pupils() -> List<Pupil> {
   List.filled_by(240, i => Pupil {
@@ -98,4 +100,70 @@ test "two samples are only the same if their counts are, in any order" {
     expect gap_between(sample, sample_of(counts, method)) fails :different_samples
     expect gap_between(sample_of(counts, method), sample) fails :different_samples
   }
+}
+
+// Whether the number rounds to these six digits.
+fn rounds_to(number: F64?, expected: F64) -> Bool {
+  unit = F64(10).pow(expected.abs().log10().floor() - 5.0)
+  number is some(found) and found.is_near(expected, unit / 2.0)
+}
+
+fn matches(found: Estimate, value: F64, error: F64) -> Bool {
+  found.value == value and rounds_to(found.standard_error, error)
+}
+
+test "counts narrow a mean's interval, and raise its effective size" {
+  mean = sample_of(usual, each(Method.all)).mean(score)
+  expect matches(mean, 125.25, 0.656328) and mean.degrees_of_freedom == 18
+  expect rounds_to(mean.low, 123.871) and rounds_to(mean.high, 126.629)
+  expect rounds_to(mean.effective_size, 763.114) and mean.grade == :reliable
+}
+
+test "a stratum without a count adds all of its variance, and one that was sampled whole none" {
+  method = each(Method.all)
+  expect matches(sample_of([], method).mean(score), 125.25, 0.772561)
+  expect matches(sample_of([("North", 16)], method).mean(score), 125.25, 0.720412)
+  expect matches(sample_of([("North", 8), ("South", 60)], method).mean(score), 125.25, 0.594062)
+}
+
+test "counts narrow a total and a ratio" {
+  (method, error) = each((Method.linearization, 0.487245), (:jackknife, 0.487465))
+  sample = sample_of(usual, method)
+  expect matches(sample.total(score), 30_060.0, 157.519)
+  expect matches(sample.ratio(score, hours), 41.75, error)
+}
+
+test "counts narrow the shares behind a percentile's interval" {
+  method = each(Method.all)
+  median = sample_of(usual, method).percentile(score, 50.0)
+  expect (median.low, median.value, median.high) == (124.0, 125.0, 127.0)
+
+  plain = sample_of([], method).percentile(score, 50.0)
+  expect (plain.low, plain.value, plain.high) == (123.0, 125.0, 128.0)
+}
+
+test "counts narrow a comparison" {
+  sample = sample_of(usual, each(Method.all))
+  gap = gap_between(sample, sample)
+  expect gap.difference == 1.5 and rounds_to(gap.standard_error, 0.216825)
+  expect rounds_to(gap.p_value, 1.81828e-6) and gap.grade == :reliable
+}
+
+test "a lone cluster's stratum adds what the user chose, times its own factor" {
+  (choice, error) =
+    each((SingleCluster.certainty, 0.587722), (:center, 0.736485), (:average, 0.725720))
+  mean = sample_of(usual + [("Isle", 4)], each(Method.all), with_isle(), choice).mean(score)
+  expect matches(mean, 125.25, error) and mean.degrees_of_freedom == 17
+}
+
+test "counts can lift a large error, but not a lack of records" {
+  method = each(Method.all)
+  (sample, plain) = (sample_of(usual, method), sample_of([], method))
+  lowered = sample.mean(pupil => score(pupil) - 120.5)
+  expect lowered.value == 4.75 and lowered.grade == :reliable
+  expect plain.mean(pupil => score(pupil) - 120.5).concerns == [:large_error]
+
+  firsts = sample.subgroup(pupil => pupil.number == 0).mean(score)
+  expect matches(firsts, 101.0, 0.716267) and firsts.concerns == [:few_records]
+  expect plain.subgroup(pupil => pupil.number == 0).mean(score).concerns == [:few_records]
 }
