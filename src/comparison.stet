@@ -9,7 +9,7 @@ import ./problem { Problem }
 import ./reliability { Concern, Contrast, Grade, concerns_about_contrast, grade_for }
 import ./student
 import ./sums { norm }
-import ./variance
+import ./variance { Errors, no_errors }
 
 pub type Comparison {
   // Each side's estimate, just as it is alone.
@@ -36,8 +36,13 @@ pub type Comparison {
   claim (@grade == :reliable) == @concerns.is_empty()
   claim if @concerns.any(concern => concern.grade == :unreliable) { @grade == :unreliable }
   claim not @concerns.has(:large_error) and not @concerns.has(:very_large_error)
-  claim every concern in @first.concerns + @second.concerns {
-    @concerns.has(concern) or concern == :large_error or concern == :very_large_error
+  claim every side in [@first, @second] {
+    every concern in side.concerns {
+      @concerns.has(concern)
+        or concern == :large_error
+        or concern == :very_large_error
+        or (concern == :tied_values and side.is_tied_by_counts)
+    }
   }
   claim if @first.sample_size < 30 or @second.sample_size < 30 { @grade == :unreliable }
   claim if @grade == :reliable { @standard_error > 0.0 and @low < @high }
@@ -136,9 +141,11 @@ pub fn between(plan: Plan, first: Side, second: Side, confidence: F64) -> Compar
   claim if 0.0 < confidence < 1.0 { succeeds or fails :overflow }
 
   difference = first.estimate.value - second.estimate.value
-  standard_error = error_of_difference(plan.design, first.effects, second.effects)
-  statistic = Statistic { value: difference, standard_error, effective_size: none }
-  Interval { low, high, .. } = Interval.around(statistic, critical_value(plan.design, confidence))
+  errors = errors_of_difference(plan.design, first.effects, second.effects)
+  standard_error = errors.corrected
+  statistic = Statistic { value: difference, errors, effective_size: none }
+  Interval { low, high, spread, .. } =
+    Interval.around(statistic, critical_value(plan.design, confidence))
   if not (difference.is_finite()
       and standard_error.is_finite()
       and low.is_finite()
@@ -158,9 +165,10 @@ pub fn between(plan: Plan, first: Side, second: Side, confidence: F64) -> Compar
 
   differing = clusters_of_differences(plan, first.answers, second.answers)
   concerns = concerns_about_contrast(Contrast {
-    of_sides: first.estimate.concerns + second.estimate.concerns,
+    of_sides: passed_on(first.estimate) + passed_on(second.estimate),
     standard_error,
     has_width: low < high,
+    spread,
     records: differing.size,
     clusters: Set.of(differing).size,
   })
@@ -184,13 +192,18 @@ pub spec fn are_few(plan: Plan, rows: [Int]) -> Bool {
   rows.size < 30 or Set.of(rows.map(row => plan.records[row].cluster)).size < 5
 }
 
-fn error_of_difference(design: Design, first: Effects, second: Effects) -> F64 {
+// A side that was sampled whole has no error of its own, and that takes nothing from a comparison.
+fn passed_on(side: Estimate) -> List<Concern> {
+  side.concerns.filter(concern => not (concern == :tied_values and side.is_tied_by_counts))
+}
+
+fn errors_of_difference(design: Design, first: Effects, second: Effects) -> Errors {
   gaps = List.filled_by(
     design.clusters.size,
     cluster => first.by_cluster[cluster] - second.by_cluster[cluster],
   )
-  if norm(gaps) <= first.rounding + second.rounding { return 0.0 }
-  variance.standard_error(design, gaps)
+  if norm(gaps) <= first.rounding + second.rounding { return no_errors }
+  variance.errors(design, gaps)
 }
 
 // Returns the cluster of each record that tells the sides apart. One with no weight is in neither

@@ -3,7 +3,7 @@
 import ./design { Design }
 import ./estimators { Observation, Statistic }
 import ./problem { Problem }
-import ./reliability { Concern, Evidence, Grade, concerns_about, grade_for }
+import ./reliability { Concern, Evidence, Grade, Spread, concerns_about, grade_for }
 import ./student
 import ./sums { is_magnitude }
 import ./weighing { count_by_weight }
@@ -19,11 +19,13 @@ pub type Estimate {
   // How many records the estimate is based on.
   pub readonly sample_size: Int,
   // How many a simple random sample would need, to be as precise. It's none if there's no
-  // variation to measure that by.
+  // error to measure that by.
   pub readonly effective_size: F64?,
   pub readonly grade: Grade,
   // The reasons for the grade, with the most serious first.
   pub readonly concerns: List<Concern>,
+  // Whether it only has `tied_values` because counts took all the width from its error bar.
+  internal readonly is_tied_by_counts: Bool,
 }
   claim @low <= @value <= @high and @low.is_finite() and @high.is_finite()
   claim @standard_error >= 0.0 and @standard_error.is_finite()
@@ -44,7 +46,7 @@ pub fn critical_value(design: Design, confidence: F64) -> F64 fails Problem {
   student.critical_value(confidence, design.degrees_of_freedom())
 }
 
-pub data Interval { low: F64, high: F64, is_beyond_the_data: Bool = false }
+pub data Interval { low: F64, high: F64, spread: Spread, is_beyond_the_data: Bool = false }
 
 // Whether neither limit is on the wrong side of the value. `report` refuses a NaN.
 pub spec fn Interval.holds(self, value: F64) -> Bool { not (@low > value) and not (@high < value) }
@@ -55,12 +57,15 @@ pub spec fn Interval.is_inside(self, observations: [Observation]) -> Bool {
 }
 
 pub fn Interval.around(statistic: Statistic, critical: F64) -> Interval {
-  claim if critical >= 0.0 and is_magnitude(statistic.standard_error) {
+  claim if critical >= 0.0 and is_magnitude(statistic.errors.corrected) {
     result.holds(statistic.value)
   }
 
-  margin = critical * statistic.standard_error
-  Interval { low: statistic.value - margin, high: statistic.value + margin }
+  Statistic { value, errors, .. } = statistic
+  margin = critical * errors.corrected
+  full_margin = critical * errors.uncorrected
+  spread = Spread.of(errors.uncorrected != 0.0, value - full_margin, value + full_margin)
+  Interval { low: value - margin, high: value + margin, spread }
 }
 
 // An interval that runs past every sampled value, as one around a proportion near 0 or 1 can, shows
@@ -73,7 +78,7 @@ pub fn Interval.around_mean(
   interval = Interval.around(mean, critical)
 
   // Rounding can put a constant's mean beside it.
-  if mean.standard_error == 0.0 { return interval }
+  if mean.errors.corrected == 0.0 { return interval }
   is_beyond_the_data = observations.all(one => one.value > interval.low)
     or observations.all(one => one.value < interval.high)
   Interval { ..interval, is_beyond_the_data }
@@ -92,7 +97,7 @@ pub fn report(
   statistic: Statistic,
   interval: Interval,
 ) -> Estimate fails Problem {
-  proved require interval.holds(statistic.value) and is_magnitude(statistic.standard_error)
+  proved require interval.holds(statistic.value) and is_magnitude(statistic.errors.corrected)
 
   // Whatever the statistic, nobody is told that it runs past values that it never reaches.
   proved require if interval.is_beyond_the_data { not interval.is_inside(observations) }
@@ -117,8 +122,9 @@ pub fn report(
     heeds(result, count_by_weight(design, observations, statistic.is_total))
   }
 
-  Statistic { value, standard_error, effective_size, is_total } = statistic
-  Interval { low, high, is_beyond_the_data } = interval
+  Statistic { value, errors, effective_size, is_total } = statistic
+  standard_error = errors.corrected
+  Interval { low, high, spread, is_beyond_the_data } = interval
   if not (value.is_finite()
       and standard_error.is_finite()
       and low.is_finite()
@@ -136,6 +142,7 @@ pub fn report(
     effective_size,
     is_total,
     has_width: low < high,
+    spread,
     is_beyond_the_data,
     records: observations.size,
     clusters: clusters.size,
@@ -152,6 +159,7 @@ pub fn report(
     sample_size: observations.size,
     effective_size,
     grade: grade_for(concerns),
+    is_tied_by_counts: concerns.has(:tied_values) and spread != :tied,
     concerns,
   }
 }

@@ -3,7 +3,7 @@
 import ./design { Design }
 import ./problem { Problem }
 import ./sums { Sum, is_magnitude, norm, running_sum, sum_of }
-import ./variance { Method }
+import ./variance { Errors, Method, no_errors }
 
 // One member's answer. `cluster` is its cluster's number in the design. A mean is a ratio whose
 // denominators are all 1.
@@ -15,7 +15,7 @@ pub data Plan { design: Design, method: Method, total_weight: F64, records: List
 // Where one of the user's records is in the design. Even one with a weight of 0 has a place.
 pub data Placement { cluster: Int, weight: F64 }
 
-pub data Statistic { value: F64, standard_error: F64, effective_size: F64?, is_total: Bool = false }
+pub data Statistic { value: F64, errors: Errors, effective_size: F64?, is_total: Bool = false }
 
 // Each cluster's effect on an estimate, scaled so that its square is the cluster's part of the
 // variance. `rounding` is how far rounding could move them all, as a norm.
@@ -30,17 +30,17 @@ pub fn Plan.is_same(self, other: Plan) -> Bool {
 }
 
 pub fn total(plan: Plan, observations: [Observation]) -> Statistic fails Problem {
-  claim if succeeds { is_magnitude(result.standard_error) }
+  claim if succeeds { is_magnitude(result.errors.corrected) }
   claim succeeds or fails :overflow
 
   value = checked_sum(observations, one => one.value)
   deviations = deviations_in(plan.design, observations, one => one.value)
   is_flat = norm(deviations) <= rounding_in(observations, one => one.value)
-  standard_error = if is_flat { 0.0 } else { variance.standard_error(plan.design, deviations) }
+  errors = if is_flat { no_errors } else { variance.errors(plan.design, deviations) }
   Statistic {
     value,
-    standard_error,
-    effective_size: effective_size(plan, observations, standard_error, one => one.value),
+    errors,
+    effective_size: effective_size(plan, observations, errors.corrected, one => one.value),
     is_total: true,
   }
 }
@@ -51,7 +51,7 @@ pub fn ratio(plan: Plan, observations: [Observation]) -> Statistic fails Problem
     any one in observations { one.cluster != observations[0].cluster }
   }
 
-  claim if succeeds { is_magnitude(result.standard_error) }
+  claim if succeeds { is_magnitude(result.errors.corrected) }
   claim if fails :members_in_one_cluster(estimate) { estimate.is_finite() }
   claim never fails :bad_value(_)
 
@@ -69,18 +69,18 @@ pub fn ratio(plan: Plan, observations: [Observation]) -> Statistic fails Problem
   if observations.all(one => one.cluster == first.cluster) { fail :members_in_one_cluster(value) }
 
   found = Ratio { value, denominator }
-  standard_error = match plan.method {
-    :linearization => found.linearized_error(plan.design, observations)
-    :jackknife => found.jackknife_error(plan.design, observations)
+  errors = match plan.method {
+    :linearization => found.linearized_errors(plan.design, observations)
+    :jackknife => found.jackknife_errors(plan.design, observations)
   }
 
   Statistic {
     value,
-    standard_error,
+    errors,
     effective_size: effective_size(
       plan,
       observations,
-      standard_error,
+      errors.corrected,
       one => one.residual(value),
       denominator,
     ),
@@ -136,12 +136,12 @@ fn effective_size(
 }
 
 // To first order, a ratio's error is the total of its residuals over the total of its denominators.
-fn Ratio.linearized_error(self, design: Design, observations: [Observation]) -> F64 {
-  claim is_magnitude(result)
+fn Ratio.linearized_errors(self, design: Design, observations: [Observation]) -> Errors {
+  claim is_magnitude(result.corrected)
 
   deviations = deviations_in(design, observations, one => one.residual(@value))
-  if norm(deviations) <= @rounding_in_deviations(design, observations) { return 0.0 }
-  variance.standard_error(design, deviations.map(deviation => deviation / @denominator))
+  if norm(deviations) <= @rounding_in_deviations(design, observations) { return no_errors }
+  variance.errors(design, deviations.map(deviation => deviation / @denominator))
 }
 
 // Returns how far rounding could move the residuals' deviations. The ratio is rounded too, and that
@@ -156,8 +156,9 @@ fn Ratio.rounding_in_deviations(self, design: Design, observations: [Observation
 // Dropping a cluster moves a ratio by exactly the residuals that remain, over the denominator that
 // remains. So the records needn't be weighted and summed again for each cluster. Rounding is judged
 // by what remains too, since the cluster that's dropped may dwarf it.
-fn Ratio.jackknife_error(self, design: Design, observations: [Observation]) -> F64 fails Problem {
-  claim if succeeds { is_magnitude(result) }
+fn Ratio.jackknife_errors(self, design: Design, observations: [Observation]) -> Errors
+    fails Problem {
+  claim if succeeds { is_magnitude(result.corrected) }
 
   denominators = sums_without_each(design, observations, one => one.denominator)
   if not denominators.all(denominator => denominator.is_finite()) { fail :overflow }
@@ -179,12 +180,12 @@ fn Ratio.jackknife_error(self, design: Design, observations: [Observation]) -> F
   residuals = sums_without_each(design, observations, one => one.residual(@value))
   changes =
     List.filled_by(residuals.size, cluster => residuals[cluster] / denominators[cluster] - offset)
-  if @linearized_error(design, observations) == 0.0
+  if @linearized_errors(design, observations).uncorrected == 0.0
       and @are_rounding(design, observations, changes, denominators) {
-    return 0.0
+    return no_errors
   }
 
-  variance.standard_error(design, variance.jackknife_deviations(design, changes))
+  variance.errors(design, variance.jackknife_deviations(design, changes))
 }
 
 // Whether rounding could account for each of the jackknife's changes. That isn't enough to show
@@ -217,7 +218,7 @@ fn Ratio.linearized_effects(self, design: Design, observations: [Observation]) -
   Effects { by_cluster, rounding: in_residuals + in_scale * norm(by_cluster) }
 }
 
-// These are the changes of `jackknife_error`, but its test for rounding won't do for a comparison,
+// These are the changes of `jackknife_errors`, but its test for rounding won't do for a comparison,
 // since two estimates' changes can cancel where their linearized effects don't.
 fn Ratio.jackknife_effects(self, design: Design, observations: [Observation]) -> Effects {
   totals = cluster_totals(design, observations, one => one.residual(@value))

@@ -5,8 +5,10 @@
 import ./estimate { Interval }
 import ./estimators { Observation, Plan, Statistic }
 import ./problem { Problem }
+import ./reliability { Spread }
 import ./student { is_unsigned }
 import ./sums { Sum, is_magnitude }
+import ./variance { Errors }
 
 pub data Percentile { statistic: Statistic, interval: Interval }
 
@@ -18,7 +20,8 @@ pub fn woodruff(plan: Plan, observations: [Observation], share: F64, critical: F
   }
 
   claim if succeeds and is_unsigned(critical) and 0.0 <= share <= 1.0 {
-    result.interval.holds(result.statistic.value) and is_magnitude(result.statistic.standard_error)
+    result.interval.holds(result.statistic.value)
+      and is_magnitude(result.statistic.errors.corrected)
   }
 
   claim never fails :bad_value(_)
@@ -33,20 +36,35 @@ pub fn woodruff(plan: Plan, observations: [Observation], share: F64, critical: F
   }
 
   above = share_where(plan, observations, other => other > value)
-  lower = critical * below.standard_error
-  upper = critical * above.standard_error
+  lower = critical * below.errors.corrected
+  upper = critical * above.errors.corrected
   if not (lower.is_finite() and upper.is_finite()) { fail :overflow }
   prove if is_unsigned(critical) { is_magnitude(lower) and is_magnitude(upper) }
-  interval = distribution.interval(share, Margins { lower, upper })
+
+  // A percentile among ties has no error, but its shares still vary.
+  full_low = distribution.value_at(share - critical * below.errors.uncorrected)
+  full_high = distribution.value_at(share + critical * above.errors.uncorrected)
+  varies = below.errors.uncorrected != 0.0 or above.errors.uncorrected != 0.0
+  spread = Spread.of(varies, full_low, full_high)
+
+  interval = distribution.interval(share, Margins { lower, upper }, spread)
   prove if is_unsigned(critical) and 0.0 <= share <= 1.0 {
     interval.holds(value) and not (interval.low > interval.high)
   }
 
   Interval { low, high, .. } = interval
-  standard_error = if low == high { 0.0 } else { (high - low) / (2.0 * critical) }
-  if low < high and standard_error < F64.smallest_normal() { fail :overflow }
+  errors = Errors {
+    corrected: error_between(low, high, critical),
+    uncorrected: error_between(full_low, full_high, critical),
+  }
+
+  if low < high and errors.corrected < F64.smallest_normal() { fail :overflow }
   effective_size = [below, above].filter_map(side => side.effective_size).min()
-  Percentile { statistic: Statistic { value, standard_error, effective_size }, interval }
+  Percentile { statistic: Statistic { value, errors, effective_size }, interval }
+}
+
+fn error_between(low: F64, high: F64, critical: F64) -> F64 {
+  if low == high { 0.0 } else { (high - low) / (2.0 * critical) }
 }
 
 // How far the interval's shares reach below and above the one that was asked for.
@@ -125,7 +143,7 @@ fn Distribution.weight_of(self, share: F64) -> F64 {
 }
 
 // Reads the ends of a share's interval back as values.
-fn Distribution.interval(self, share: F64, margins: Margins) -> Interval {
+fn Distribution.interval(self, share: F64, margins: Margins, spread: Spread) -> Interval {
   claim if 0.0 <= share <= 1.0 and is_magnitude(margins.lower) and is_magnitude(margins.upper) {
     result.holds(@value_at(share)) and not (result.low > result.high)
   }
@@ -155,7 +173,7 @@ fn Distribution.interval(self, share: F64, margins: Margins) -> Interval {
   prove if 0.0 <= share <= 1.0 and share + margins.upper > 1.0 + 1e-9 { margin > 1.0 - share }
   is_beyond_the_data =
     (low == @smallest() and margin > share) or (high == @largest() and margin > 1.0 - share)
-  Interval { low, high, is_beyond_the_data }
+  Interval { low, high, spread, is_beyond_the_data }
 }
 
 proof fn value_rises_with_share(distribution: Distribution, less: F64, more: F64) {

@@ -18,6 +18,19 @@ pub table Concern      | grade: Grade | reason: Str {
   tied_values          | :caution     | "both ends of the interval fall on one value"
 }
 
+// What an interval would be like without the user's counts.
+pub type Spread =
+  // The clusters don't differ.
+  | flat
+  // They do, but the interval has no width. Ties can do that to a percentile, and rounding to any
+  // estimate whose margin is tiny.
+  | tied
+  | wide
+
+pub fn Spread.of(varies: Bool, low: F64, high: F64) -> Spread {
+  if not varies { :flat } else if low < high { :wide } else { :tied }
+}
+
 pub data Evidence {
   value: F64,
   standard_error: F64,
@@ -25,6 +38,7 @@ pub data Evidence {
   is_total: Bool,
   // Whether the interval's two ends differ.
   has_width: Bool,
+  spread: Spread,
   is_beyond_the_data: Bool,
   // These count the records behind the estimate, and just the clusters and strata that hold them.
   records: Size,
@@ -36,16 +50,18 @@ pub data Evidence {
 
 // Lists the most serious first.
 pub fn concerns_about(evidence: Evidence) -> List<Concern> {
-  Concern.all.filter(concern => evidence.raises(concern))
+  concerns = Concern.all.filter(concern => evidence.raises(concern))
+  or_tied(concerns, evidence.standard_error, evidence.has_width)
 }
 
 // What a comparison is graded by.
 pub data Contrast {
   // The concerns of both sides.
   of_sides: List<Concern>,
-  // These two are about the difference.
+  // These three are about the difference.
   standard_error: F64,
   has_width: Bool,
+  spread: Spread,
   // These count the records that tell the sides apart, and the clusters that hold them.
   records: Size,
   clusters: Size,
@@ -53,7 +69,15 @@ pub data Contrast {
 
 // Lists the most serious first.
 pub fn concerns_about_contrast(contrast: Contrast) -> List<Concern> {
-  Concern.all.filter(concern => contrast.raises(concern))
+  concerns = Concern.all.filter(concern => contrast.raises(concern))
+  or_tied(concerns, contrast.standard_error, contrast.has_width)
+}
+
+// Counts can take all the width from an error bar. That's no concern in itself, but an error bar
+// with no width is never called reliable, so it gets one if it has no other.
+fn or_tied(take concerns: List<Concern>, standard_error: F64, has_width: Bool) -> List<Concern> {
+  if concerns.is_empty() and (standard_error == 0.0 or not has_width) { return [:tied_values] }
+  concerns
 }
 
 pub fn grade_for(concerns: [Concern]) -> Grade {
@@ -70,7 +94,7 @@ fn Evidence.raises(self, concern: Concern) -> Bool {
     :dominant_clusters =>
       @clusters_by_weight is some(count) and count < 5 and not @has_few_clusters()
     :few_differences => false
-    :no_variation => @has_no_variation()
+    :no_variation => @spread == :flat
     :beyond_the_data => @is_beyond_the_data
     :very_large_error => @has_error_above(0.3)
     :large_error => @has_error_above(0.15) and not @has_error_above(0.3)
@@ -81,18 +105,13 @@ fn Evidence.raises(self, concern: Concern) -> Bool {
     :few_comparisons => @has_few_comparisons()
     :uneven_clusters =>
       @clusters_by_weight is some(count) and 5 <= count <= 8 and not @has_few_comparisons()
-
-    // Ties can do this to a percentile, and rounding to any estimate whose margin is tiny.
-    :tied_values => (@standard_error == 0.0 or not @has_width) and not @has_no_variation()
+    :tied_values => @spread == :tied
   }
 }
 
 fn Evidence.has_few_clusters(self) -> Bool { @clusters < 5 }
 
 fn Evidence.has_few_comparisons(self) -> Bool { @clusters - @strata < 8 }
-
-// A percentile among ties has no error either, but its shares vary, so it has an effective size.
-fn Evidence.has_no_variation(self) -> Bool { @standard_error == 0.0 and @effective_size is none }
 
 fn Evidence.has_error_above(self, share: F64) -> Bool { @standard_error > share * @value.abs() }
 
@@ -102,8 +121,8 @@ fn Contrast.raises(self, concern: Concern) -> Bool {
     // A precise difference of 0 is a good answer.
     :very_large_error | :large_error => false
     :few_differences => @records < 30 or @clusters < 5
-    :no_variation => is_inherited or @standard_error == 0.0
-    :tied_values => is_inherited or (@standard_error != 0.0 and not @has_width)
+    :no_variation => is_inherited or @spread == :flat
+    :tied_values => is_inherited or @spread == :tied
     else => is_inherited
   }
 }

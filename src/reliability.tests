@@ -5,6 +5,7 @@ const sound = Evidence {
   effective_size: 29.5,
   is_total: false,
   has_width: true,
+  spread: :wide,
   is_beyond_the_data: false,
   records: 30,
   clusters: 9,
@@ -31,7 +32,7 @@ test "clusters are counted by weight too, unless the plain count already says as
   uneven = Evidence { ..sound, clusters_by_weight: each(5, 8) }
   expect verdict(uneven) == "caution: uneven_clusters"
   expect verdict(Evidence { ..uneven, strata: 2 }) == "caution: few_comparisons"
-  expect verdict(Evidence { ..uneven, effective_size: 29.4, has_width: false })
+  expect verdict(Evidence { ..uneven, effective_size: 29.4, has_width: false, spread: :tied })
     == "caution: small_effective_size uneven_clusters tied_values"
 
   dominated = Evidence { ..sound, clusters_by_weight: 4 }
@@ -61,13 +62,21 @@ test "a small effective size counts against anything but a total" {
 }
 
 test "an error bar with no width is never reliable" {
-  exact = Evidence { ..sound, standard_error: 0.0 }
+  exact = Evidence { ..sound, standard_error: 0.0, spread: :tied }
   expect verdict(exact) == "caution: tied_values"
-  expect verdict(Evidence { ..exact, effective_size: none }) == "unreliable: no_variation"
+  expect verdict(Evidence { ..exact, effective_size: none, spread: :flat })
+    == "unreliable: no_variation"
 
-  point = Evidence { ..sound, has_width: false }
+  point = Evidence { ..sound, has_width: false, spread: :tied }
   expect verdict(point) == "caution: tied_values"
   expect verdict(Evidence { ..point, effective_size: none }) == "caution: tied_values"
-  expect verdict(Evidence { ..point, standard_error: 0.0, effective_size: none })
+  expect verdict(Evidence { ..point, standard_error: 0.0, effective_size: none, spread: :flat })
     == "unreliable: no_variation"
+}
+
+test "nor is one that counts took the width from, but that adds nothing to other concerns" {
+  narrowed = each(Evidence { ..sound, standard_error: 0.0 }, Evidence { ..sound, has_width: false })
+  expect verdict(narrowed) == "caution: tied_values"
+  expect verdict(Evidence { ..narrowed, strata: 2 }) == "caution: few_comparisons"
+  expect verdict(Evidence { ..narrowed, records: 29 }) == "unreliable: few_records"
 }

@@ -11,6 +11,11 @@ pub type Method =
   // Drop each cluster in turn, and see how far the estimate moves.
   | jackknife
 
+// A standard error, and what it would be without the user's counts.
+pub data Errors { corrected: F64, uncorrected: F64 }
+
+pub const no_errors = Errors { corrected: 0.0, uncorrected: 0.0 }
+
 // Returns how far each cluster's total is from its stratum's average, scaled so that its square is
 // the cluster's part of the variance of the grand total.
 pub fn deviations(design: Design, totals: [F64]) -> List<F64> {
@@ -82,14 +87,21 @@ pub fn jackknife_deviations(design: Design, changes: [F64]) -> List<F64> {
 }
 
 // Combines the clusters' deviations into a standard error.
-pub fn standard_error(design: Design, by_cluster: [F64]) -> F64 {
+pub fn errors(design: Design, by_cluster: [F64]) -> Errors {
   proved require by_cluster.size == design.clusters.size
 
-  claim is_magnitude(result)
+  claim is_magnitude(result.corrected)
 
-  if not design.corrections.is_empty() {
-    return norm(List.filled_by(by_cluster.size, at => design.corrections[at] * by_cluster[at]))
-  }
+  uncorrected = uncorrected_error(design, by_cluster)
+  if design.corrections.is_empty() { return Errors { corrected: uncorrected, uncorrected } }
+  corrected = norm(List.filled_by(by_cluster.size, at => design.corrections[at] * by_cluster[at]))
+
+  // Only rounding could make it larger, but that would be enough to lower a grade.
+  Errors { corrected: min(corrected, uncorrected), uncorrected }
+}
+
+fn uncorrected_error(design: Design, by_cluster: [F64]) -> F64 {
+  claim is_magnitude(result)
 
   error = norm(by_cluster)
   if design.single_cluster != :average { return error }

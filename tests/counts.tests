@@ -167,3 +167,66 @@ test "counts can lift a large error, but not a lack of records" {
   expect matches(firsts, 101.0, 0.716267) and firsts.concerns == [:few_records]
   expect plain.subgroup(pupil => pupil.number == 0).mean(score).concerns == [:few_records]
 }
+
+const census: List<(Text, Int)> = [("North", 8), ("South", 12)]
+
+test "a survey of every school has no error, so it calls for caution, though its schools differ" {
+  sample = sample_of(census, each(Method.all))
+  estimates = [
+    sample.total(score),
+    sample.mean(score),
+    sample.ratio(score, hours),
+    sample.percentile(score, 50.0),
+  ]
+
+  for found in estimates {
+    expect found.standard_error == 0.0 and found.low == found.high and found.effective_size is none
+    expect found.concerns == [:tied_values] and found.grade == :caution
+  }
+
+  gap = gap_between(sample, sample)
+  expect gap.standard_error == 0.0 and gap.p_value is none and gap.concerns == [:tied_values]
+}
+
+test "its other concerns are as they'd be without the counts" {
+  sample = sample_of(census, each(Method.all))
+  firsts = sample.subgroup(pupil => pupil.number == 0)
+  expect firsts.mean(score).concerns == [:few_records]
+  expect firsts.percentile(score, 50.0).concerns == [:few_records]
+  expect firsts.compare_means(score, sample, score).concerns == [:few_records]
+
+  expect sample.mean(pupil => F64(pupil.number)).concerns == [:no_variation]
+  expect sample.percentile(pupil => F64(pupil.number), 50.0).concerns == [:no_variation]
+  expect sample.compare_means(pupil => score(pupil) + 1.0, sample, score).concerns
+    == [:no_variation]
+  expect firsts.mean(score, confidence: 1e-17).concerns == [:few_records, :tied_values]
+}
+
+fn band(pupil: Pupil) -> F64 { (score(pupil) / 4.0).floor() }
+
+test "a percentile that counts narrow to one value isn't reliable either" {
+  method = each(Method.all)
+  expect sample_of([], method).percentile(band, 52.0).grade == :reliable
+
+  found = sample_of([("North", 8), ("South", 13)], method).percentile(band, 52.0)
+  expect found.low == found.high and found.concerns == [:tied_values]
+}
+
+test "a district that was surveyed whole can be compared reliably with one that wasn't" {
+  records = pupils().map(pupil => Pupil { ..pupil, district: "{pupil.school / 10}" })
+  districts =
+    sample_of([("0", 10)], each(Method.all), records).subgroups_by(pupil => pupil.district)
+  gap = districts["0"].compare_means(score, districts["1"], score)
+  expect gap.first.standard_error == 0.0 and gap.first.concerns == [:tied_values]
+  expect gap.standard_error.is_near(gap.second.standard_error, 1e-12) and gap.grade == :reliable
+}
+
+test "counts can keep an interval inside the data" {
+  method = each(Method.all)
+  (sample, plain) = (sample_of([("North", 9), ("South", 13)], method), sample_of([], method))
+  expect plain.percentile(score, 1.0).concerns == [:beyond_the_data]
+  expect sample.percentile(score, 1.0).grade == :reliable
+  expect plain.mean(pupil => if score(pupil) > 92.0 { 1.0 } else { 0.0 }).concerns
+    == [:beyond_the_data]
+  expect sample.mean(pupil => if score(pupil) > 92.0 { 1.0 } else { 0.0 }).grade == :reliable
+}
