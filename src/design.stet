@@ -152,6 +152,11 @@ pub fn Design.is_certain(self, cluster: Int) -> Bool {
   @single_cluster == :certainty and @strata[@clusters.key_at(cluster).stratum].size == 1
 }
 
+// Whether the counts leave nothing of this cluster's part of a variance.
+pub fn Design.is_counted_out(self, cluster: Int) -> Bool {
+  not @corrections.is_empty() and @corrections[cluster] == 0.0
+}
+
 fn numbers_by_stratum(clusters: [Cluster]) -> Map<Text, List<Int>> {
   claim are_grouped(clusters, clusters.size, result)
   claim every _, numbers in result { result.size + numbers.size - 1 <= clusters.size }

@@ -18,8 +18,9 @@ pub data Placement { cluster: Int, weight: F64 }
 pub data Statistic { value: F64, errors: Errors, effective_size: F64?, is_total: Bool = false }
 
 // Each cluster's effect on an estimate, scaled so that its square is the cluster's part of the
-// variance. `rounding` is how far rounding could move them all, as a norm.
-pub data Effects { by_cluster: List<F64>, rounding: F64 }
+// variance. `rounding` is how far rounding could move them all, as a norm, and `rounding_in_rest`
+// is that for the clusters that aren't counted out.
+pub data Effects { by_cluster: List<F64>, rounding: F64, rounding_in_rest: F64 }
 
 // A ratio's estimate, and the weighted total that it was divided by.
 type Ratio { value: F64, denominator: F64 }
@@ -35,8 +36,9 @@ pub fn total(plan: Plan, observations: [Observation]) -> Statistic fails Problem
 
   value = checked_sum(observations, one => one.value)
   deviations = deviations_in(plan.design, observations, one => one.value)
-  is_flat = norm(deviations) <= rounding_in(observations, one => one.value)
-  errors = if is_flat { no_errors } else { variance.errors(plan.design, deviations) }
+  rounding = rounding_in(observations, one => one.value)
+  is_flat = norm(deviations) <= rounding
+  errors = if is_flat { no_errors } else { variance.errors(plan.design, deviations, rounding) }
   Statistic {
     value,
     errors,
@@ -89,10 +91,9 @@ pub fn ratio(plan: Plan, observations: [Observation]) -> Statistic fails Problem
 
 // A total's effects are the same by either method.
 pub fn effects_on_total(design: Design, observations: [Observation]) -> Effects {
-  Effects {
-    by_cluster: deviations_in(design, observations, one => one.value),
-    rounding: rounding_in(observations, one => one.value),
-  }
+  by_cluster = deviations_in(design, observations, one => one.value)
+  rounding = rounding_in(observations, one => one.value)
+  Effects { by_cluster, rounding, rounding_in_rest: rounding }
 }
 
 // `value` is what `ratio` gave for these observations, so no denominator here is 0.
@@ -140,8 +141,10 @@ fn Ratio.linearized_errors(self, design: Design, observations: [Observation]) ->
   claim is_magnitude(result.corrected)
 
   deviations = deviations_in(design, observations, one => one.residual(@value))
-  if norm(deviations) <= @rounding_in_deviations(design, observations) { return no_errors }
-  variance.errors(design, deviations.map(deviation => deviation / @denominator))
+  rounding = @rounding_in_deviations(design, observations)
+  if norm(deviations) <= rounding { return no_errors }
+  by_cluster = deviations.map(deviation => deviation / @denominator)
+  variance.errors(design, by_cluster, rounding / @denominator.abs())
 }
 
 // Returns how far rounding could move the residuals' deviations. The ratio is rounded too, and that
@@ -180,27 +183,40 @@ fn Ratio.jackknife_errors(self, design: Design, observations: [Observation]) -> 
   residuals = sums_without_each(design, observations, one => one.residual(@value))
   changes =
     List.filled_by(residuals.size, cluster => residuals[cluster] / denominators[cluster] - offset)
-  if @linearized_errors(design, observations).uncorrected == 0.0
-      and @are_rounding(design, observations, changes, denominators) {
+  linearized = @linearized_errors(design, observations)
+  if linearized.uncorrected == 0.0
+      and @are_rounding(design, observations, changes, denominators, _ => true) {
     return no_errors
   }
 
-  variance.errors(design, variance.jackknife_deviations(design, changes))
+  errors = variance.errors(design, variance.jackknife_deviations(design, changes), rounding: 0.0)
+  is_rest_flat = not design.counts.is_empty()
+    and linearized.corrected == 0.0
+    and @are_rounding(
+      design,
+      observations,
+      changes,
+      denominators,
+      cluster => not design.is_counted_out(cluster),
+    )
+  if is_rest_flat { Errors { ..errors, corrected: 0.0 } } else { errors }
 }
 
-// Whether rounding could account for each of the jackknife's changes. That isn't enough to show
-// that there's no variation, since among many clusters every real change is small too.
+// Whether rounding could account for each of the chosen clusters' changes. That isn't enough to
+// show that there's no variation, since among many clusters every real change is small too.
 fn Ratio.are_rounding(
   self,
   design: Design,
   observations: [Observation],
   changes: [F64],
   denominators: [F64],
+  is_chosen: fn(Int) -> Bool,
 ) -> Bool {
   in_whole = rounding_in(observations, one => one.magnitude(@value)) / @denominator.abs()
   roundings = sums_without_each(design, observations, one => rounding_of(one.magnitude(@value)))
   for cluster, rounding in roundings {
-    if not (changes[cluster].abs() <= in_whole + rounding / denominators[cluster].abs()) {
+    if is_chosen(cluster)
+        and not (changes[cluster].abs() <= in_whole + rounding / denominators[cluster].abs()) {
       return false
     }
   }
@@ -215,7 +231,8 @@ fn Ratio.linearized_effects(self, design: Design, observations: [Observation]) -
   by_cluster = deviations.map(deviation => deviation / @denominator)
   in_residuals = @rounding_in_deviations(design, observations) / @denominator.abs()
   in_scale = rounding_in(observations, one => one.denominator) / @denominator.abs()
-  Effects { by_cluster, rounding: in_residuals + in_scale * norm(by_cluster) }
+  rounding = in_residuals + in_scale * norm(by_cluster)
+  Effects { by_cluster, rounding, rounding_in_rest: rounding }
 }
 
 // These are the changes of `jackknife_errors`, but its test for rounding won't do for a comparison,
@@ -241,9 +258,18 @@ fn Ratio.jackknife_effects(self, design: Design, observations: [Observation]) ->
       + (in_denominators[cluster] / remaining * changes[cluster]).abs()
   })
 
+  in_deviations = variance.jackknife_deviations(design, in_changes)
+  in_all = norm(in_deviations)
+  in_rest = if design.counts.is_empty() {
+    in_all
+  } else {
+    variance.norm_of_rest(design, in_deviations)
+  }
+
   Effects {
     by_cluster: variance.jackknife_deviations(design, changes),
-    rounding: in_whole + norm(variance.jackknife_deviations(design, in_changes)),
+    rounding: in_whole + in_all,
+    rounding_in_rest: in_whole + in_rest,
   }
 }
 

@@ -86,18 +86,30 @@ pub fn jackknife_deviations(design: Design, changes: [F64]) -> List<F64> {
   scaled
 }
 
-// Combines the clusters' deviations into a standard error.
-pub fn errors(design: Design, by_cluster: [F64]) -> Errors {
+// Combines the clusters' deviations into a standard error. The caller has found that they're more
+// than rounding, but that may only be so in a stratum that was sampled whole. So the corrected
+// error is 0 unless the rest are more than `rounding`.
+pub fn errors(design: Design, by_cluster: [F64], rounding: F64) -> Errors {
   proved require by_cluster.size == design.clusters.size
 
   claim is_magnitude(result.corrected)
 
   uncorrected = uncorrected_error(design, by_cluster)
   if design.corrections.is_empty() { return Errors { corrected: uncorrected, uncorrected } }
+  if norm_of_rest(design, by_cluster) <= rounding { return Errors { corrected: 0.0, uncorrected } }
   corrected = norm(List.filled_by(by_cluster.size, at => design.corrections[at] * by_cluster[at]))
 
   // Only rounding could make it larger, but that would be enough to lower a grade.
   Errors { corrected: min(corrected, uncorrected), uncorrected }
+}
+
+// Returns the norm of the deviations that the counts leave something of.
+pub fn norm_of_rest(design: Design, by_cluster: [F64]) -> F64 {
+  norm(List.filled_by(by_cluster.size, at => if design.is_counted_out(at) {
+    0.0
+  } else {
+    by_cluster[at]
+  }))
 }
 
 fn uncorrected_error(design: Design, by_cluster: [F64]) -> F64 {

@@ -6,7 +6,12 @@ import survey { Comparison, Draw, Estimate, Method, Sample, SingleCluster }
 
 data Record { stratum: Int, cluster: Int, weight: Int, y: Int, x: Int }
 
-fn sample_of(records: [Record], single_cluster: SingleCluster, method: Method) -> Sample<Record> {
+fn sample_of(
+  records: [Record],
+  single_cluster: SingleCluster,
+  method: Method,
+  counts: Map<Text, Int> = Map(),
+) -> Sample<Record> {
   Sample<Record>.new(
     records,
     record => Draw {
@@ -16,6 +21,7 @@ fn sample_of(records: [Record], single_cluster: SingleCluster, method: Method) -
     },
     single_cluster,
     method,
+    counts,
   )
 }
 
@@ -274,4 +280,86 @@ test "two constant ratios differ with no error, though their denominators have b
   xs = List.filled_by(100, i => 100 * i - 4949) + [each(0, 1_000_000)]
   sample = sample_of(one_each(xs, xs), :refuse, each(Method.all))
   expect against_itself(sample, F64(each(1..10)) / 10.0, _ => 0.0).standard_error == 0.0
+}
+
+// These clusters differ, and are all that stratum 4 has. They add nothing to a ratio's two totals.
+fn sampled_whole(edit rng: random.Rng) -> List<Record> {
+  (y, x) = (rng.between(1, 9), 41 * rng.below(2))
+  one = Record { stratum: 4, cluster: 100, weight: 1, y, x }
+  [one, Record { ..one, cluster: 101, y: -y, x: -x }]
+}
+
+test "rounding makes no error bar beside a stratum that was sampled whole" (
+  seed: u64,
+  method: Method,
+) {
+  var rng = random.new(seed), records = clusters_alike(each(1, -1), edit rng)
+  compared = records.filter(record => records.count(other => other.stratum == record.stratum) > 2)
+  records += sampled_whole(edit rng)
+  counts: Map<Text, Int> = Map.of_pairs([("4", 2)])
+  sample = sample_of(records, :certainty, method, counts)
+  alike = ratio_in(sample)
+  expect alike.standard_error == 0.0 and not alike.concerns.has(:no_variation)
+
+  gap = against_itself(sample, 0.1, record => if record.stratum == 4 { F64(record.y) } else { 0.0 })
+  expect gap.standard_error == 0.0 and gap.p_value is none
+
+  // A real difference elsewhere still counts.
+  records.push(Record { ..compared[rng.below(compared.size)], weight: 1, y: 1, x: 0 })
+  expect ratio_in(sample_of(records, :certainty, method, counts)).standard_error > 0.0
+}
+
+test "nor does it for a total" {
+  one = Record { stratum: 0, cluster: 0, weight: 1, y: 1, x: 1 }
+  var rng = random.new(1)
+  records =
+    [one, Record { ..one, y: 2 }, Record { ..one, cluster: 1, y: 3 }] + sampled_whole(edit rng)
+  sample = sample_of(records, :refuse, :linearization, Map.of_pairs([("4", 2)]))
+  unit = F64(each(1..30)) / 10.0
+  expect sample.total(record => unit * F64(record.y)).standard_error == 0.0
+}
+
+test "an error that's only just more than rounding isn't lost when counts shrink it" {
+  records = List.filled_by(100, i => Record { stratum: 0, cluster: i, weight: 1, y: i, x: 1 })
+  sample = sample_of(records, :refuse, each(Method.all), Map.of_pairs([("0", 101)]))
+  mean = sample.mean(record => 1e15 + F64(record.y))
+  expect mean.standard_error.is_near(F64(1.0 / 12.0).sqrt(), 1e-9)
+}
+
+test "the jackknife stays exact when any of its lopsided strata were sampled whole" (seed: u64) {
+  var rng = random.new(seed)
+  records = lopsided_clusters(edit rng)
+  clusters = Set.of(records.map(record => (record.stratum, record.cluster))).keys()
+  counts = Map
+    .of(clusters, ((stratum, _)) => ("{stratum}", clusters.count(other => other.0 == stratum)))
+    .filter((_, _) => rng.chance(0.5))
+  sample = sample_of(records, :center, :jackknife, counts)
+  gap = sample.compare_ratios(
+    record => F64(record.y),
+    _ => 1.0,
+    sample,
+    record => F64(record.y),
+    record => F64(record.x),
+  )
+
+  (first, second) =
+    (slow_deviations(records, _ => 1.0), slow_deviations(records, record => F64(record.x)))
+  others = List.filled_by(clusters.size, at => at).filter(at => not counts.has("{clusters[at].0}"))
+  expect has_error(gap.first, others.sum(at => first[at].powi(2)).sqrt())
+  expect has_error(gap.second, others.sum(at => second[at].powi(2)).sqrt())
+  expected = others.sum(at => (first[at] - second[at]).powi(2)).sqrt()
+  expect gap.standard_error.is_near(
+    expected,
+    1e-12 * (gap.first.value + gap.second.value + expected),
+  )
+}
+
+// Dropping the first cluster makes the ratio 1e15 times as large, and rounds it by as much.
+test "the jackknife's rounding in a stratum that was sampled whole hides no error elsewhere" {
+  large = Record { stratum: 4, cluster: 100, weight: 1, y: 1, x: Int(10).pow(16) }
+  records = one_each([1, 3, 8], [1, 1, 1]) + [large, Record { ..large, cluster: 101, x: 1 }]
+  sample = sample_of(records, :refuse, :jackknife, Map.of_pairs([("4", 2)]))
+  gap = against_itself(sample, 0.0, record => 2.1 * F64(record.y))
+  expect gap.first.standard_error > 0.0
+  expect (gap.standard_error / gap.first.standard_error).is_near(1.0, 1e-12)
 }
