@@ -12,7 +12,25 @@ data Record { stratum: Small, cluster: Small, weight: Small, y: i8, x: Small, is
 // A ratio's denominator is x plus a shift.
 type Question = total | mean | ratio(shift: Int) | share_below(F64) | share_above(F64)
 
-data Model { records: List<Record>, single_cluster: SingleCluster, method: Method }
+data Model {
+  records: List<Record>,
+  single_cluster: SingleCluster,
+  method: Method,
+  // For each stratum that has a count, how far that's above its sampled clusters.
+  unsampled: Map<Small, Small> = Map(),
+}
+
+fn Model.without_counts(self) -> Model { Model { ..self, unsampled: Map() } }
+
+// Returns the model as it is, and with counts for most of its strata.
+fn Model.and_with_counts(self, edit rng: random.Rng) -> List<Model> {
+  var counted = self
+  for stratum in @strata() {
+    if rng.chance(0.8) { counted.unsampled[stratum] = rng.below(4) }
+  }
+
+  [self, counted]
+}
 
 // Returns the record's numerator and denominator, which are 0 outside the subgroup.
 fn Record.answer(self, question: Question) -> (F64, F64) {
@@ -33,6 +51,10 @@ fn Model.clusters_in(self, stratum: Int) -> List<Small> {
 }
 
 fn Model.cluster_count(self) -> Int { @strata().sum(stratum => @clusters_in(stratum).size) }
+
+fn Model.count_of(self, stratum: Small) -> Int? {
+  @clusters_in(stratum).size + (try @unsampled.get(stratum))
+}
 
 fn Model.reweighted(self, question: Question, factor: fn(Record) -> F64) -> F64 {
   top = @records.sum(record => factor(record) * F64(record.weight) * record.answer(question).0)
@@ -85,11 +107,18 @@ fn Model.standard_error(self, question: Question) -> F64 {
 }
 
 fn Model.error_from(self, effect: fn(Int, Int) -> F64) -> F64 {
-  variance =
-    @strata().sum(stratum => @clusters_in(stratum).sum(cluster => effect(stratum, cluster).powi(2)))
-  if @single_cluster != :average { return variance.sqrt() }
-  alone = @strata().count(stratum => @clusters_in(stratum).size == 1)
-  (variance + F64(alone) * variance / F64(@strata().size - alone)).sqrt()
+  strata = @strata()
+  parts =
+    strata.map(stratum => @clusters_in(stratum).sum(cluster => effect(stratum, cluster).powi(2)))
+  average = parts.sum() / F64(strata.count(stratum => @clusters_in(stratum).size > 1))
+  var variance = 0.0
+  for at, stratum in strata {
+    sampled = @clusters_in(stratum).size
+    part = if sampled == 1 and @single_cluster == :average { average } else { parts[at] }
+    variance += part * (@count_of(stratum).map(count => 1.0 - F64(sampled) / F64(count)) else 1.0)
+  }
+
+  variance.sqrt()
 }
 
 fn Model.members(self) -> List<Record> {
@@ -124,6 +153,7 @@ fn Model.quantile(self, share: F64) -> F64 {
 }
 
 fn Model.sample(self) -> Sample<Record> {
+  counts = @strata().filter_map(stratum => @count_of(stratum).map(count => ("{stratum}", count)))
   Sample<Record>.new(
     @records,
     record => Draw {
@@ -133,6 +163,7 @@ fn Model.sample(self) -> Sample<Record> {
     },
     @single_cluster,
     @method,
+    Map.of_pairs(counts),
   )
 }
 
@@ -165,7 +196,15 @@ fn Model.count_by_weight(self, question: Question) -> Int? {
 
 // Applies the README's table of concerns. It reads the package's own numbers, once they've been
 // compared, so that a number on a threshold can't round one way there and the other way here.
-fn Model.compare_grade(self, found: Estimate, question: Question, varies: Bool, is_beyond: Bool) {
+// `varies` and `is_tied` are about the estimate without counts.
+fn Model.compare_grade(
+  self,
+  found: Estimate,
+  question: Question,
+  varies: Bool,
+  is_tied: Bool,
+  is_beyond: Bool,
+) {
   members = @members()
   clusters = @member_clusters()
   strata = Set.of(members.map(record => record.stratum)).size
@@ -182,13 +221,17 @@ fn Model.compare_grade(self, found: Estimate, question: Question, varies: Bool, 
     (:very_large_error, error > 0.3 * magnitude),
   ]
 
-  mild: List<(Concern, Bool)> = [
+  var mild: List<(Concern, Bool)> = [
     (:large_error, 0.15 * magnitude < error <= 0.3 * magnitude),
     (:small_effective_size, not is_total and found.effective_size is some(size) and size < 29.5),
     (:few_comparisons, clusters - strata < 8),
     (:uneven_clusters, by_weight is some(count) and 5 <= count <= 8 and clusters - strata >= 8),
-    (:tied_values, varies and found.low == found.high),
+    (:tied_values, varies and is_tied),
   ]
+
+  if found.low == found.high and not (serious + mild).any(row => row.1) {
+    mild.push((:tied_values, true))
+  }
 
   expect found.concerns == (serious + mild).filter(row => row.1).map(row => row.0)
   expect found.grade
@@ -212,10 +255,11 @@ fn Model.compare(self, question: Question, critical: F64, found: Estimate) {
   @compare_sizes(@effective_size(question), found)
 
   values = @values()
-  varies = error >= 1e-9
-  is_beyond =
-    question is :mean and varies and (found.low < values[0] or found.high > values[values.size - 1])
-  @compare_grade(found, question, varies, is_beyond)
+  varies = @without_counts().standard_error(question) >= 1e-9
+  is_beyond = question is :mean
+    and error >= 1e-9
+    and (found.low < values[0] or found.high > values[values.size - 1])
+  @compare_grade(found, question, varies, false, is_beyond)
 }
 
 // Student's t for 1 to 12 degrees of freedom, from mpmath.
@@ -265,7 +309,16 @@ fn Model.compare_percentile(self, share: F64, critical: F64, found: Estimate) {
   margin = max(lower_margin, upper_margin)
   runs_below = found.low == smallest and exceeds(margin, share)
   runs_above = found.high == largest and exceeds(margin, 1.0 - share)
-  @compare_grade(found, :share_below(value), margin >= 1e-9, runs_below or runs_above)
+  below = critical * @without_counts().standard_error(:share_below(value))
+  above = critical * @without_counts().standard_error(:share_above(value))
+  is_tied = @quantile(share - below) == @quantile(share + above)
+  @compare_grade(
+    found,
+    :share_below(value),
+    max(below, above) >= 1e-9,
+    is_tied,
+    runs_below or runs_above,
+  )
 }
 
 // Whether the jackknife is left with a denominator of 0 when it drops a record's cluster. This uses
@@ -359,7 +412,10 @@ fn Model.compare_everything(self) {
   }
 }
 
-test "small and odd samples agree with the model" (model: Model) { model.compare_everything() }
+test "small and odd samples agree with the model" (model: Model) {
+  model.without_counts().compare_everything()
+  if not model.unsampled.is_empty() { model.compare_everything() }
+}
 
 test "fuller samples agree with the model" {
   var rng = random.new(each(0..25))
@@ -372,11 +428,8 @@ test "fuller samples agree with the model" {
     is_member: rng.chance(0.7),
   })
 
-  Model {
-    records,
-    single_cluster: each(SingleCluster.all),
-    method: each(Method.all),
-  }.compare_everything()
+  plain = Model { records, single_cluster: each(SingleCluster.all), method: each(Method.all) }
+  for model in plain.and_with_counts(edit rng) { model.compare_everything() }
 }
 
 // Ties make a percentile's two margins differ, and the rare values put its limits near the ends.
@@ -391,7 +444,8 @@ test "samples of a few whole numbers, such as ages, agree with the model" {
     is_member: rng.chance(0.7),
   })
 
-  Model { records, single_cluster: :center, method: each(Method.all) }.compare_everything()
+  plain = Model { records, single_cluster: :center, method: each(Method.all) }
+  for model in plain.and_with_counts(edit rng) { model.compare_everything() }
 }
 
 // These fall on both sides of each limit in the README's table of concerns.
@@ -407,7 +461,8 @@ test "samples that come close to being reliable agree with the model" (seed: u64
     is_member: rng.chance(0.9),
   })
 
-  Model { records, single_cluster: :average, method }.compare_everything()
+  plain = Model { records, single_cluster: :average, method }
+  for model in plain.and_with_counts(edit rng) { model.compare_everything() }
 }
 
 // The two sides of a comparison. Their records have the same strata, clusters and weights.
@@ -476,6 +531,13 @@ fn mirrors(one: Comparison, other: Comparison) -> Bool {
     and (one.grade, one.concerns) == (other.grade, other.concerns)
 }
 
+fn Sides.error(self, question: Question) -> F64 {
+  @first.error_from(
+    (stratum, cluster) => @first.effect(question, stratum, cluster)
+      - @second.effect(question, stratum, cluster)
+  )
+}
+
 // Checks every field of a comparison, or else its refusal.
 fn Sides.check(self, question: Question, confidence: F64, critical: F64) {
   (first, second) = (
@@ -491,10 +553,7 @@ fn Sides.check(self, question: Question, confidence: F64, critical: F64) {
   expect mirrors(found, Sides { first: @second, second: @first }.ask(question, confidence))
 
   difference = @first.value(question) - @second.value(question)
-  error = @first.error_from(
-    (stratum, cluster) => @first.effect(question, stratum, cluster)
-      - @second.effect(question, stratum, cluster)
-  )
+  error = @error(question)
   degrees = @first.cluster_count() - @first.strata().size
   expect found.difference.is_near(difference, 1e-9) and found.degrees_of_freedom == degrees
   expect found.standard_error.is_near(error, 1e-9)
@@ -510,8 +569,13 @@ fn Sides.check(self, question: Question, confidence: F64, critical: F64) {
   clusters = Set.of(differing.map(record => (record.stratum, record.cluster))).size
   var concerns = Set.of(first.concerns + second.concerns)
   concerns.remove_all(Set.of([Concern.large_error, :very_large_error]))
+
+  // At these confidence levels, only counts can tie a side.
+  if not @first.unsampled.is_empty() { concerns.remove_all(Set.of([Concern.tied_values])) }
   if differing.size < 30 or clusters < 5 { concerns.add(:few_differences) }
-  if error < 1e-9 { concerns.add(:no_variation) }
+  plain = Sides { first: @first.without_counts(), second: @second.without_counts() }
+  if plain.error(question) < 1e-9 { concerns.add(:no_variation) }
+  if error < 1e-9 and concerns.is_empty() { concerns.add(:tied_values) }
   expect found.concerns == concerns.keys().sorted_by(concern => Int(concern))
   expect Int(found.grade) == (concerns.map(concern => Int(concern.grade)).max() else 0)
 }
@@ -543,7 +607,8 @@ test "comparisons in small and odd samples agree with the model" (
   model: Model,
   changes: List<Change?>,
 ) {
-  model.against(changes).check_everything()
+  model.without_counts().against(changes).check_everything()
+  if not model.unsampled.is_empty() { model.against(changes).check_everything() }
 }
 
 // The changes reach from none of the records to all, and are in some or all of the clusters.
@@ -569,5 +634,6 @@ test "comparisons that come close to being reliable agree with the model" (
   })
 
   single_cluster = [SingleCluster.certainty, :center, :average][rng.below(3)]
-  Model { records, single_cluster, method }.against(changes).check_everything()
+  plain = Model { records, single_cluster, method }
+  for model in plain.and_with_counts(edit rng) { model.against(changes).check_everything() }
 }
