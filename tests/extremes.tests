@@ -1,9 +1,9 @@
 // Gives the package floats of every size, where the model's plain arithmetic can't follow.
 
 import random
-import survey { Comparison, Draw, Estimate, Method, Problem, Sample, SingleCluster }
+import survey { Comparison, Concern, Draw, Estimate, Grade, Method, Problem, Sample, SingleCluster }
 
-type Small = Int where 0 <= it <= 3
+type Small = Int where 0 <= it <= 5
 type Fraction = F64 where 0.0 < it < 1.0
 
 data Record { is_urban: Bool, cluster: Small, weight: F64, y: F64, x: F64 }
@@ -228,7 +228,12 @@ fn check_both_ways(kind: Kind, first: Sample<Record>, second: Sample<Record>, co
   expect (swapped.grade, swapped.concerns) == (found.grade, found.concerns)
 }
 
-fn sample_of(records: [Record], single_cluster: SingleCluster, method: Method) -> Sample<Record> {
+fn sample_of(
+  records: [Record],
+  single_cluster: SingleCluster,
+  method: Method,
+  counts: Map<Text, Int> = Map(),
+) -> Sample<Record> {
   Sample<Record>.new(
     records,
     record => Draw {
@@ -238,6 +243,7 @@ fn sample_of(records: [Record], single_cluster: SingleCluster, method: Method) -
     },
     single_cluster,
     method,
+    counts,
   )
 }
 
@@ -314,4 +320,162 @@ test "other units give the same comparison, unless they take it to the limits of
     and plain.p_value is some(expected)
     and p.is_near(expected, 1e-9 * expected)
   expect found.concerns == plain.concerns
+}
+
+// The last count is so large that it only changes the rounding.
+type Coverage = uncounted | whole | all_but_one | next_to_none
+
+fn counts_for(records: [Record], urban: Coverage, rural: Coverage) -> Map<Text, Int> {
+  var counts = Map<Text, Int>()
+  for is_urban, members in records.group_by(record => record.is_urban) {
+    sampled = Set.of(members.map(record => record.cluster)).size
+    match if is_urban { urban } else { rural } {
+      :uncounted => {}
+      :whole => counts["{is_urban}"] = sampled
+      :all_but_one => counts["{is_urban}"] = sampled + 1
+      :next_to_none => counts["{is_urban}"] = Int.max_value()
+    }
+  }
+
+  counts
+}
+
+data Verdict { grade: Grade, concerns: List<Concern>, is_point: Bool }
+
+fn Verdict.about_the_sample(self) -> List<Concern> {
+  @concerns.filter(
+    concern => concern is not :large_error | :very_large_error | :small_effective_size
+      | :beyond_the_data
+  )
+}
+
+// Counts may only add a concern, or lower a grade, to keep a point from being called reliable.
+fn Verdict.check_against(self, plain: Verdict) {
+  if @is_point and plain.about_the_sample().is_empty() and @concerns == [:tied_values] { return }
+  expect @about_the_sample() == plain.about_the_sample()
+  expect Int(@grade) <= Int(plain.grade) and not (@is_point and @grade == :reliable)
+}
+
+// Counts can shrink an error to about 1e-16 of its values. That can only take its effective size
+// past a float's limit if the weights are nearly that far apart.
+fn are_far_apart(records: [Record]) -> Bool {
+  weights = records.map(record => record.weight.abs()).filter(weight => weight > 0.0)
+  weights.any(heavy => weights.any(light => heavy / light > 1e260))
+}
+
+fn check_counts(
+  records: [Record],
+  counted: Sample<Record>,
+  plain: Sample<Record>,
+  ask: fn(Sample<Record>) -> Estimate fails Problem,
+) {
+  before = ask(plain) catch reason {
+    if reason != :overflow { expect ask(counted) fails problem and problem == reason }
+    return
+  }
+
+  after = ask(counted) catch :overflow {
+    expect are_far_apart(records) or records.any(record => 0.0 < record.y.abs() < 1e-270)
+    return
+  }
+
+  expect (after.value, after.sample_size, after.degrees_of_freedom)
+    == (before.value, before.sample_size, before.degrees_of_freedom)
+  expect after.standard_error <= before.standard_error
+  expect before.low <= after.low and after.high <= before.high
+  Verdict {
+    grade: after.grade,
+    concerns: after.concerns,
+    is_point: after.low == after.high,
+  }.check_against(Verdict { grade: before.grade, concerns: before.concerns, is_point: false })
+}
+
+fn check_counts_between(
+  records: [Record],
+  kind: Kind,
+  counted: Sample<Record>,
+  plain: Sample<Record>,
+  confidence: F64,
+) {
+  others = counted.subgroup(record => record.x > 3.0)
+  check_both_ways(kind, counted, others, confidence)
+
+  before = between(kind, plain, plain.subgroup(record => record.x > 3.0), confidence) catch _ {
+    return
+  }
+
+  after = between(kind, counted, others, confidence) catch :overflow {
+    expect are_far_apart(records)
+      or max(before.first.value.abs(), before.second.value.abs()) < 1e-280
+    return
+  }
+
+  expect (after.difference, after.degrees_of_freedom)
+    == (before.difference, before.degrees_of_freedom)
+  expect after.standard_error <= before.standard_error
+  Verdict {
+    grade: after.grade,
+    concerns: after.concerns,
+    is_point: after.low == after.high,
+  }.check_against(Verdict { grade: before.grade, concerns: before.concerns, is_point: false })
+}
+
+data Choices { single_cluster: SingleCluster, method: Method, urban: Coverage, rural: Coverage }
+
+fn Choices.check(self, records: [Record], confidence: F64, percent: F64) {
+  plain = sample_of(records, @single_cluster, @method) catch _ { return }
+  counted = sample_of(records, @single_cluster, @method, counts_for(records, @urban, @rural))
+  check_counts(
+    records,
+    counted,
+    plain,
+    group => group.percentile(record => record.y, percent, confidence),
+  )
+  for kind in Kind.all {
+    check_counts(records, counted, plain, group => alone(kind, group, confidence))
+    check_counts_between(records, kind, counted, plain, confidence)
+  }
+}
+
+test "whatever the floats, counts only narrow an error bar" (
+  records: List<Record>,
+  choices: Choices,
+  confidence: Fraction,
+  share: Fraction,
+) {
+  finite =
+    records.filter(record => [record.weight, record.y, record.x].all(number => number.is_finite()))
+  for given in [records, finite] {
+    choices.check(given, 0.95, 50.0)
+    choices.check(given, confidence, 100.0 * share)
+  }
+}
+
+// These have enough records and clusters to be reliable, and their values may have many ties.
+test "counts only lower a grade where they leave an interval of no width" (
+  seed: u64,
+  choices: Choices,
+) {
+  var rng = random.new(seed)
+  (level, range) = (rng.between(-20, 100), rng.between(1, 60))
+  records = List.filled_by(120, i => Record {
+    is_urban: i < 60,
+    cluster: i % 6,
+    weight: F64(rng.between(1, 9)),
+    y: F64(level + rng.between(0, range)),
+    x: F64(rng.between(1, 9)),
+  })
+
+  choices.check(records, each(0.95, 1e-15), F64(rng.between(1, 99)))
+}
+
+test "an effective size that counts take past a float's limit is refused" {
+  heavy = Record { is_urban: true, cluster: 0, weight: 3e242, y: 0.0, x: 0.0 }
+  light = Record { is_urban: false, cluster: 0, weight: 3.1e-66, y: 1.7e66, x: 0.0 }
+  records =
+    [heavy, light].flat_map(record => [record, Record { ..record, cluster: 1, weight: 0.0 }])
+  expect sample_of(records, :refuse, :jackknife).mean(record => record.y) succeeds
+
+  counted = sample_of(records, :refuse, :jackknife, counts_for(records, :whole, :uncounted))
+  expect counted.mean(record => record.y) fails :overflow
 }
