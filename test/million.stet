@@ -18,6 +18,12 @@ fn main() {
       Console.print("  and four comparisons: {Clock.monotonic() - estimated}")
     }
   }
+
+  for method in Method.all {
+    started = Clock.monotonic()
+    check_counts(method)
+    Console.print("a count for each pair of records, {method.name}: {Clock.monotonic() - started}")
+  }
 }
 
 // The records are the numbers from 0 up, and each cluster is a run of them.
@@ -70,4 +76,24 @@ fn check_gap(name: Str, found: Comparison, difference: F64, error: F64) {
       and found.standard_error.is_near(error, 1e-9 * error)) {
     panic("{name} gave {found.difference} with error {found.standard_error}")
   }
+}
+
+// Each stratum has two numbers that differ by 1, so it adds 1 to a total's variance. Its count of 8
+// leaves three quarters of that.
+fn check_counts(method: Method) {
+  strata = records / 2
+  sample = Sample<Int>.new(
+    List.filled_by(records, n => n),
+    n => Draw { stratum: "{n / 2}", cluster: "{n}", weight: 1.0 },
+    method: method,
+    counts: Map.of_pairs(List.filled_by(strata, stratum => ("{stratum}", 8))),
+  )
+
+  error = (0.75 * F64(strata)).sqrt()
+  check("total", sample.total(n => F64(n)), 499_999.5 * 1e6, error, 1e-9)
+  check("mean", sample.mean(n => F64(n)), 499_999.5, error / 1e6, 1e-9)
+  check("ratio", sample.ratio(n => F64(n), _ => 2.0), 499_999.5 / 2.0, error / 2e6, 1e-9)
+  check("median", sample.percentile(n => F64(n), 50.0), 499_999.0, 1.0 / (2.0 * 1.96), 1e-3)
+  means = sample.compare_means(n => 3.0 * F64(n), sample, n => F64(n))
+  check_gap("means", means, 999_999.0, 2.0 * error / 1e6)
 }

@@ -183,3 +183,45 @@ test "intervals for a difference hold the truth about 95% of the time, and p-val
 
   expect are_about(hits.map(count => F64(count) / F64(surveys)), 0.95)
 }
+
+// Takes 24 different schools of each district's 30.
+fn interview_most(schools: [School], edit rng: random.Rng) -> List<Interview> {
+  var interviews = List<Interview>()
+  for district in 0..districts {
+    var order = List.filled_by(30, at => 30 * district + at)
+    rng.shuffle(edit order)
+    for school in order[..24] {
+      draw = Draw { stratum: "{district}", cluster: "{school}", weight: 30.0 / 24.0 }
+      for pupil in schools[school] { interviews.push(Interview { pupil, draw }) }
+    }
+  }
+
+  interviews
+}
+
+test "where most schools are sampled, intervals need counts to hold the truth just 95% of the time" {
+  set_time_limit(120s)
+  (method, has_counts) =
+    each((Method.linearization, true), (Method.jackknife, true), (Method.linearization, false))
+  var rng = random.new(1), counts = Map<Text, Int>()
+  if has_counts {
+    for district in 0..districts { counts["{district}"] = 30 }
+  }
+
+  schools = population(edit rng)[..30 * districts]
+  expected = truths(schools.flat_map(school => school))
+  var hits = List.filled(expected.size, 0)
+  for _ in 0..surveys {
+    rows = interview_most(schools, edit rng)
+    for i, found in estimates(
+      Sample<Interview>.new(rows, row => row.draw, :refuse, method, counts)
+    ) {
+      if found.low <= expected[i] <= found.high { hits[i] += 1 }
+    }
+  }
+
+  expect are_about(
+    hits.map(count => F64(count) / F64(surveys)),
+    if has_counts { 0.95 } else { 1.0 },
+  )
+}
