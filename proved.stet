@@ -14,6 +14,7 @@ pub fn analyze(
   records: [Record],
   single_cluster: SingleCluster,
   method: Method,
+  counts: Map<Text, Int>,
   question: Question,
   confidence: F64,
 ) -> Estimate fails Problem {
@@ -46,7 +47,7 @@ pub fn analyze(
       })
   }
 
-  sample = Sample<Record>.new(records, record => record.draw, single_cluster, method)
+  sample = Sample<Record>.new(records, record => record.draw, single_cluster, method, counts)
   group = sample.subgroup(record => record.is_member)
   match question {
     :total => group.total(record => record.value, confidence)
@@ -62,7 +63,13 @@ pub fn split(sample: Sample<Record>) -> Map<Int, Sample<Record>> {
 }
 
 pub type Compared = totals | means | ratios
-pub data Survey { records: List<Record>, single_cluster: SingleCluster, method: Method }
+
+pub data Survey {
+  records: List<Record>,
+  single_cluster: SingleCluster,
+  method: Method,
+  counts: Map<Text, Int>,
+}
 
 // Goes all the way from two lists of records to a comparison of a subgroup of each.
 pub fn compare(one: Survey, other: Survey, compared: Compared, confidence: F64) -> Comparison
@@ -71,6 +78,7 @@ pub fn compare(one: Survey, other: Survey, compared: Compared, confidence: F64) 
   claim if succeeds {
     one.method == other.method
       and one.single_cluster == other.single_cluster
+      and one.counts == other.counts
       and one.records.size == other.records.size
       and every row, record in one.records { record.draw == other.records[row].draw }
   }
@@ -94,8 +102,13 @@ pub fn compare(one: Survey, other: Survey, compared: Compared, confidence: F64) 
 }
 
 fn group_of(given: Survey) -> Sample<Record> fails Problem {
-  sample =
-    Sample<Record>.new(given.records, record => record.draw, given.single_cluster, given.method)
+  sample = Sample<Record>.new(
+    given.records,
+    record => record.draw,
+    given.single_cluster,
+    given.method,
+    given.counts,
+  )
   sample.subgroup(record => record.is_member)
 }
 

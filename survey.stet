@@ -64,7 +64,10 @@ pub fn Sample.new(
   }
 
   claim if succeeds {
-    result.plan.method == method and result.plan.design.single_cluster == single_cluster
+    result.plan.method == method
+      and result.plan.design.single_cluster == single_cluster
+      and identical(result.plan.design.counts, counts)
+      and result.plan.design.allows_all(counts)
   }
 
   claim if enroll(rows.map(draw_of), single_cluster, method, counts) succeeds { never fails }
@@ -328,12 +331,23 @@ fn enroll(
   claim never fails :bad_value(_)
   claim if succeeds { are_enrolled(draws, draws.size, result.0.design, result.1) }
   claim if succeeds {
-    result.0.method == method and result.0.design.single_cluster == single_cluster
+    result.0.method == method
+      and result.0.design.single_cluster == single_cluster
+      and identical(result.0.design.counts, counts)
   }
 
   // Even a record with no weight puts its cluster in the design.
   claim if succeeds { has_just_their_clusters(result.0.design, draws) }
   claim if succeeds { are_placed(draws, result.0.design, result.0.records) }
+
+  claim if succeeds { result.0.design.allows_all(counts) }
+
+  // A count is only refused if the sample has nothing else wrong with it.
+  spec named = draws.map(draw => Cluster { stratum: draw.stratum, label: draw.cluster })
+  claim if fails :bad_count(stratum) {
+    Design.new(named, single_cluster) succeeds
+      and Design.new(named, single_cluster).refuses_first(counts, stratum)
+  }
 
   claim if succeeds and single_cluster == :refuse {
     every draw in draws { shares_its_stratum(draws, draw) }

@@ -31,6 +31,7 @@ pub type Design {
   claim @clusters.size > @strata.size
   // A cluster is only ever compared with the others of its own stratum.
   claim are_grouped(@clusters.keys(), @clusters.size, @strata)
+  claim @corrections.is_empty() == @counts.is_empty()
 
 // `sampled` has the cluster of each record, in any order.
 pub fn Design.new(sampled: [Cluster], single_cluster: SingleCluster) -> Design fails Problem {
@@ -83,6 +84,15 @@ pub fn Design.new(sampled: [Cluster], single_cluster: SingleCluster) -> Design f
 
 // Fails for the first count that can't be right.
 pub fn Design.with_counts(take self, counts: Map<Text, Int>) -> Design fails Problem {
+  claim succeeds == @allows_all(counts)
+  claim if fails {
+    fails :bad_count(stratum) and @refuses_first(counts, stratum)
+  }
+
+  claim if succeeds {
+    identical(result, Design { ..self, counts, corrections: result.corrections })
+  }
+
   for stratum, count in counts {
     if not (@strata.get(stratum) is some(sampled) and sampled.size <= count) {
       fail :bad_count(stratum)
@@ -91,6 +101,21 @@ pub fn Design.with_counts(take self, counts: Map<Text, Int>) -> Design fails Pro
 
   corrections = if counts.is_empty() { List<F64>() } else { @corrections_for(counts) }
   Design { ..self, counts, corrections }
+}
+
+spec fn Design.allows(self, stratum: Text, count: Int) -> Bool {
+  @strata.has(stratum) and count >= @strata[stratum].size
+}
+
+pub spec fn Design.allows_all(self, counts: Map<Text, Int>) -> Bool {
+  every stratum, count in counts { @allows(stratum, count) }
+}
+
+// Whether this stratum's count is bad, and none that was given before it is.
+pub spec fn Design.refuses_first(self, counts: Map<Text, Int>, stratum: Text) -> Bool {
+  counts.position(stratum) is some(at)
+    and not @allows(stratum, counts[stratum])
+    and every earlier in 0..at { @allows(counts.key_at(earlier), counts.value_at(earlier)) }
 }
 
 // A stratum's part of a variance is multiplied by the share of its clusters that weren't sampled.

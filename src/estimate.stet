@@ -35,6 +35,9 @@ pub type Estimate {
   claim not @concerns.has(:few_differences)
   claim if @grade == :reliable { 0.0 < @standard_error <= 0.15 * @value.abs() }
   claim if @grade == :reliable { @low < @high }
+  claim if @is_tied_by_counts {
+    @concerns == [:tied_values] and (@standard_error == 0.0 or @low == @high)
+  }
 
 pub Estimate is Equal
 
@@ -109,6 +112,18 @@ pub fn report(
   }
 
   claim if succeeds and interval.is_beyond_the_data { result.grade == :unreliable }
+
+  // These two go by what was sampled, but for a point that would otherwise be called reliable.
+  claim if succeeds {
+    result.concerns.has(:no_variation) == (interval.spread == :flat)
+      and result.concerns.has(:tied_values)
+        == (interval.spread == :tied or result.is_tied_by_counts)
+  }
+
+  claim if succeeds and result.is_tied_by_counts {
+    interval.spread == :wide
+      and (statistic.errors.corrected == 0.0 or interval.low == interval.high)
+  }
 
   claim if succeeds {
     result.degrees_of_freedom == design.clusters.size - design.strata.size

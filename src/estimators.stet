@@ -31,7 +31,10 @@ pub fn Plan.is_same(self, other: Plan) -> Bool {
 }
 
 pub fn total(plan: Plan, observations: [Observation]) -> Statistic fails Problem {
-  claim if succeeds { is_magnitude(result.errors.corrected) }
+  claim if succeeds {
+    is_magnitude(result.errors.corrected) and result.errors.suit(plan.design)
+  }
+
   claim succeeds or fails :overflow
 
   value = checked_sum(observations, one => one.value)
@@ -53,7 +56,10 @@ pub fn ratio(plan: Plan, observations: [Observation]) -> Statistic fails Problem
     any one in observations { one.cluster != observations[0].cluster }
   }
 
-  claim if succeeds { is_magnitude(result.errors.corrected) }
+  claim if succeeds {
+    is_magnitude(result.errors.corrected) and result.errors.suit(plan.design)
+  }
+
   claim if fails :members_in_one_cluster(estimate) { estimate.is_finite() }
   claim never fails :bad_value(_)
 
@@ -138,7 +144,7 @@ fn effective_size(
 
 // To first order, a ratio's error is the total of its residuals over the total of its denominators.
 fn Ratio.linearized_errors(self, design: Design, observations: [Observation]) -> Errors {
-  claim is_magnitude(result.corrected)
+  claim is_magnitude(result.corrected) and result.suit(design)
 
   deviations = deviations_in(design, observations, one => one.residual(@value))
   rounding = @rounding_in_deviations(design, observations)
@@ -161,7 +167,7 @@ fn Ratio.rounding_in_deviations(self, design: Design, observations: [Observation
 // by what remains too, since the cluster that's dropped may dwarf it.
 fn Ratio.jackknife_errors(self, design: Design, observations: [Observation]) -> Errors
     fails Problem {
-  claim if succeeds { is_magnitude(result.corrected) }
+  claim if succeeds { is_magnitude(result.corrected) and result.suit(design) }
 
   denominators = sums_without_each(design, observations, one => one.denominator)
   if not denominators.all(denominator => denominator.is_finite()) { fail :overflow }

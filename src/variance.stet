@@ -14,6 +14,12 @@ pub type Method =
 // A standard error, and what it would be without the user's counts.
 pub data Errors { corrected: F64, uncorrected: F64 }
 
+// Counts never make an error larger, and without them it's left as it is.
+pub spec fn Errors.suit(self, design: Design) -> Bool {
+  not (@corrected > @uncorrected)
+    and (identical(@corrected, @uncorrected) or not design.counts.is_empty())
+}
+
 pub const no_errors = Errors { corrected: 0.0, uncorrected: 0.0 }
 
 // Returns how far each cluster's total is from its stratum's average, scaled so that its square is
@@ -92,7 +98,7 @@ pub fn jackknife_deviations(design: Design, changes: [F64]) -> List<F64> {
 pub fn errors(design: Design, by_cluster: [F64], rounding: F64) -> Errors {
   proved require by_cluster.size == design.clusters.size
 
-  claim is_magnitude(result.corrected)
+  claim is_magnitude(result.corrected) and result.suit(design)
 
   uncorrected = uncorrected_error(design, by_cluster)
   if design.corrections.is_empty() { return Errors { corrected: uncorrected, uncorrected } }
