@@ -1,7 +1,7 @@
 # Notes
 
 ## Open question
-Should an estimate be reliable when counts take its error to 0, or its interval to a point? That happens when every stratum in which it varies was sampled whole, or when a percentile's narrower interval falls among ties. The ticket on counts says that they never lower a grade, but rule 6 says that such an estimate is never reliable, and the ticket doesn't name that rule. So rule 6 stands: if the estimate or comparison would have no other concern, it gets `tied_values`, and so `caution`. That's the only way that counts lower a grade.
+Should an estimate be reliable when counts take its error to 0, or its interval to a point? That happens when every stratum in which it varies was sampled whole, or when a percentile's narrower interval falls among ties. The ticket on counts says that they never lower a grade, but rule 6 says that such an estimate is never reliable, and the ticket doesn't name that rule. So rule 6 stands: if the estimate or comparison would have no other concern, it gets `tied_values`, and so `caution`. That's the only way that counts lower a grade, and a comparison doesn't take it from a side.
 
 ## Rules that must always hold
 1. My error bars come from the variation between clusters within strata, by the method that I chose.
@@ -17,7 +17,7 @@ Should an estimate be reliable when counts take its error to 0, or its interval 
 11. A comparison is never reliable if a side, or what tells the sides apart, rests on fewer than 30 records or 5 clusters.
 12. Each side of a comparison is exactly the estimate that I'd get alone, and groups from different samples are refused.
 13. Counts never change an estimate's value, sample size or degrees of freedom.
-14. Without counts, no error is corrected, and no time is spent on correcting one.
+14. Without counts, every answer is exactly what it was before counts could be given, and as fast.
 
 ## Other rules
 - Labels are compared exactly, so "North" and "north " are two strata.
@@ -38,8 +38,6 @@ Should an estimate be reliable when counts take its error to 0, or its interval 
 - Two samples are only the same if their labels are, and their records with a weight of 0 are in the same clusters too. The records' other fields, and their type, may differ.
 - A comparison's allowance for rounding is the sum of its two sides'. So a side that's some 1e15 times the other's error leaves the difference with an error of 0.
 - A comparison whose error is above 0 but below about 2e-308 is refused as an overflow, since its p-value would lose digits.
-- Counts are a Map, so a stratum has at most one. A sample without strata gives its count under "".
 - Counts don't lift an estimate's refusals. The jackknife still drops each cluster of a stratum that was sampled whole, and is refused if that leaves a denominator of 0.
 - If rounding could account for the variation outside the strata that were sampled whole, the corrected error is 0.
-- A corrected error of 0 has no effective size, and no p-value.
-- A comparison doesn't take a side's `tied_values` if that side only has it because of the counts.
+- An effective size that counts take past a float's limit is refused as an overflow. That takes weights that are some 1e260 apart.
