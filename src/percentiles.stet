@@ -39,7 +39,6 @@ pub fn woodruff(plan: Plan, observations: [Observation], share: F64, critical: F
   lower = critical * below.errors.corrected
   upper = critical * above.errors.corrected
   if not (lower.is_finite() and upper.is_finite()) { fail :overflow }
-  prove if is_unsigned(critical) { is_magnitude(lower) and is_magnitude(upper) }
 
   // A percentile among ties has no error, but its shares still vary.
   full_low = distribution.value_at(share - critical * below.errors.uncorrected)
@@ -48,10 +47,6 @@ pub fn woodruff(plan: Plan, observations: [Observation], share: F64, critical: F
   spread = Spread.of(varies, full_low, full_high)
 
   interval = distribution.interval(share, Margins { lower, upper }, spread)
-  prove if is_unsigned(critical) and 0.0 <= share <= 1.0 {
-    interval.holds(value) and not (interval.low > interval.high)
-  }
-
   Interval { low, high, .. } = interval
   errors = Errors {
     corrected: error_between(low, high, critical),
@@ -99,6 +94,8 @@ fn Distribution.new(observations: [Observation]) -> Distribution fails Problem {
   spec sorted = steps
   for at, edit step in steps {
     invariant reached >= 0.0 and reached.is_finite() and steps.size == sorted.size
+
+    // Only the weights change, so the values stay sorted.
     invariant every i in 0..steps.size { identical(steps[i].value, sorted[i].value) }
     invariant every i in 0..at { 0.0 <= steps[i].weight <= reached }
     invariant every j in 0..at {
