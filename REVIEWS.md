@@ -31,3 +31,38 @@ Each of these is what README.md or NOTES.md says will happen.
    - In 2,000 simulated surveys of 24 schools out of 30, whose whole-number scores had a standard deviation of about 3, counts took 597 medians from `reliable` to `caution`. Those one-point intervals held the truth 99% of the time.
    - For one case, in schools c from 0 to 23, pupil j from 0 to 11 scores 20 + c mod 6 + j ÷ 3, rounded down, with a weight of 1. The median is 24, from 23 to 25, and `reliable`. With a count of 30, it's 24 to 24, with `tied_values` and `caution`.
 3. **Counts give too narrow an interval if only some of each school's pupils were tested.** README.md warns of it, but an answer doesn't. With 24 schools out of 30, and 10 pupils of each school's 100, all 1,000 simulated means were `reliable`, and their 95% intervals held the truth 75% of the time.
+
+## 2027-01-08, a second review, at 103c3f7
+I found no new bug. The 15% and 30% bug above is still there, and shuffling the records or changing the values' unit can set it off too. There are four more things for the owner to decide, of which the first two give a far too narrow interval with no warning.
+
+### What I tried
+All of it ran outside this folder.
+- 30,000 samples with many ties, each asked for four estimates and three comparisons. I shuffled and relabeled them, and put their weights and values in decimal units. I also added 36.6 to both sides of each comparison of means. No number or refusal changed beyond rounding. Concerns changed only by the bug above, and once at a 50% level, where an unreliable mean's interval ended exactly on a sampled value.
+- The same samples without counts, against the package as it was before counts (c055d45). Every answer was the same to the last digit, and a million records took about as long.
+- Critical values at 8 levels for every degree of freedom from 1 to 2,100, against t's finite series. Each level was right to 1e-12. Over 42 million values of t, no p-value panicked, left 0 to 1 or rose with t.
+- A caller with records of text, record and variant keys, closures that parse or draw random numbers, and eight tasks that share a sample. It ran, and its `stet prove` passed.
+- The package's tests as JavaScript and as Wasm, which all passed.
+- A million records that were tied, reversed or split into a million groups. No call took over a second. With a cluster for each record, a comparison of means took 0.5 to 0.9 s, where README.md says under half a second.
+- Simulated surveys with lone clusters, uneven strata, skewed values, rare changes and high percentiles, by both methods. The worst are below. In the rest, reliable 95% intervals held the truth 86% to 95% of the time, where the `single_cluster` suited the design.
+
+### For the owner to decide
+In each, the program follows README.md and NOTES.md. Both methods give these answers.
+
+1. **Under `:average`, a subgroup that's mostly in lone clusters gets far too small an error, and is called reliable.** Its lone clusters borrow their variance from strata where it has hardly any members, yet they count toward its grade. README.md doesn't warn of it.
+   - Take 10 town strata of 2 schools, and 10 country strata of 1, each school with 12 pupils and every weight 1. The subgroup has every country pupil, and one from each town school. In 2,000 simulated surveys, every mean was `reliable`, and its 95% interval held the truth 52% of the time. Under `:center`, that was 95%.
+   - For one case, each town stratum's two members score 99 and 101. Five country schools' pupils all score 80, and the other five's 120. The mean is 100, from 99.86 to 100.14, with no concern and an effective size of 84,269 from 140 records. Under `:center`, it's about 88 to 112.
+   - Should an estimate get a concern when most of its weight is in clusters whose variance was borrowed?
+2. **When a stratum of two clusters gives most of the variance, too narrow an interval is called reliable.** This is the first review's first question, but it needs no counts. The count by weight misses it, so a cure for counts alone would leave it.
+   - Take 40 of Town's schools with a weight of 1, and 2 of Country's with a weight of 10, each with 12 pupils. In 2,000 simulated surveys, 85% of the means were `reliable`, and their 95% intervals held the truth 80% of the time. Medians did the same.
+   - For one case, each school c has pupils j from 0 to 11. In Town's schools 0 to 39 they score 90 + c mod 20 + j, and in Country's schools 0 and 1, 100 + 5c + j. The mean is 106, from 103.9 to 108.1, with 40 degrees of freedom and no concern. About two thirds of its variance comes from the gap between two schools.
+3. **Rounding in the user's data can hide `few_differences`.** NOTES.md says that values are compared exactly, so a change of units is enough to tell two sides apart.
+   - In schools c from 0 to 19, pupil j from 0 to 29 was 100 + c + j cm tall, with a weight of 1. Only pupil 0 of schools 0 to 3 has grown, by 1 cm. The comparison of means has a p-value of 0.042, and is `unreliable` for `few_differences`.
+   - If the earlier heights were kept in meters and are multiplied by 100, 113 becomes 112.99999999999999, and 112 records differ. The same difference and p-value are then `reliable`, though they rest on 4 records.
+   - Should a difference that rounding could account for tell the sides apart?
+4. **A total of a handful of records can be reliable, if the others are given as 0.** A ratio's grade leaves out records of 0 over 0, but a total's counts its zeros.
+   - Ten schools have 30 pupils each, with a weight of 1. One pupil in each of nine schools has the value 1, and the rest have 0. The total is 9, from 6.7 to 11.3, and `reliable`. A total of 1 over the subgroup of those nine has the same value and interval, and is `unreliable` for `few_records`.
+   - It's rare. With a true rate of 4%, 62 of 5,000 simulated totals were `reliable`, and 63% of those intervals held the truth.
+   - Should a total's zeros count toward its 30 records?
+
+### A line of NOTES.md that says too much
+It says that a call with both a bad value and a bad confidence level is refused for the value. A comparison whose bad value is only on its second side is refused as `:bad_confidence`. That's the order that README.md gives, so I don't count it as a bug.
