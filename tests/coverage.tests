@@ -225,3 +225,47 @@ test "where most schools are sampled, intervals need counts to hold the truth ju
     if has_counts { 0.95 } else { 1.0 },
   )
 }
+
+// Some strata that are alike. Each has `schools` sampled schools, with `pupils` members apiece.
+data Strata { count: Int = 1, schools: Int, pupils: Int = 4, weight: F64 = 1.0 }
+
+// Every school varies as much as the others, and the true mean is 100.
+fn survey_of(shape: [Strata], edit rng: random.Rng) -> Estimate {
+  var pupils = List<(Draw, F64)>()
+  for kind, strata in shape {
+    for stratum in 0..strata.count {
+      for school in 0..strata.schools {
+        draw = Draw { stratum: "{kind} {stratum}", cluster: "{school}", weight: strata.weight }
+        level = 100.0 + 5.0 * rng.normal()
+        for _ in 0..strata.pupils { pupils.push((draw, level + 10.0 * rng.normal())) }
+      }
+    }
+  }
+
+  Sample<(Draw, F64)>.new(pupils, pupil => pupil.0, :average).mean(pupil => pupil.1)
+}
+
+// This knows nothing of how a grade is worked out. A warning doesn't widen an interval, so those
+// that just escape one still fall short of 95%.
+test "however the weight is shared among strata, reliable intervals mostly hold the truth" {
+  set_time_limit(120s)
+  (town, lone) = (Strata { schools: 40 }, Strata { count: 10, schools: 1, pupils: 12 })
+  shapes = [
+    [town, Strata { schools: 2, weight: 2.0 }],
+    [town, Strata { schools: 2, weight: 4.5 }],
+    [town, Strata { schools: 2, weight: 10.0 }],
+    [town, Strata { schools: 5, weight: 10.0 }],
+    [Strata { count: 10, schools: 2, pupils: 12 }, lone],
+    [Strata { count: 10, schools: 2, pupils: 1 }, lone],
+  ]
+
+  var rng = random.new(1), published = 0
+  for shape in shapes {
+    means = List.filled_by(surveys, _ => survey_of(shape, edit rng))
+    reliable = means.filter(mean => mean.grade == :reliable)
+    expect 100 * reliable.count(mean => mean.low <= 100.0 <= mean.high) >= 85 * reliable.size
+    published += reliable.size
+  }
+
+  expect published > 2 * surveys  // It wouldn't do to warn of everything.
+}
