@@ -1,8 +1,5 @@
 # Notes
 
-## Open question
-Should an estimate be reliable when counts take its error to 0, or its interval to a point? That happens when every stratum in which it varies was sampled whole, or when a percentile's narrower interval falls among ties. The ticket on counts says that they never lower a grade, but rule 6 says that such an estimate is never reliable, and the ticket doesn't name that rule. So rule 6 stands: if the estimate or comparison would have no other concern, it gets `tied_values`, and so `caution`. That's the only way that counts lower a grade, and a comparison doesn't take it from a side.
-
 ## Rules that must always hold
 1. My error bars come from the variation between clusters within strata, by the method that I chose.
 2. My degrees of freedom are the sampled clusters minus the strata.
@@ -17,7 +14,8 @@ Should an estimate be reliable when counts take its error to 0, or its interval 
 11. A comparison is never reliable if a side, or what tells the sides apart, rests on fewer than 30 records or 5 clusters.
 12. Each side of a comparison is exactly the estimate that I'd get alone, and groups from different samples are refused.
 13. Counts never change an estimate's value, sample size or degrees of freedom.
-14. Without counts, every answer is exactly what it was before counts could be given, and as fast.
+14. Without counts, every number and refusal is exactly what it was before counts could be given, and about as fast.
+15. An estimate whose freedom by weight is below 4 is never reliable, nor is a comparison with it as a side.
 
 ## Other rules
 - Labels are compared exactly, so "North" and "north " are two strata.
@@ -30,7 +28,8 @@ Should an estimate be reliable when counts take its error to 0, or its interval 
 - A percentile's lower limit uses the error of the share strictly below it, and its upper limit that of the share strictly above.
 - A percentile's standard error is its interval's width over twice t. So it changes with the confidence level, as its grade can, and means little at a level below about 0.5.
 - For `beyond_the_data`, a margin that's within rounding of its threshold (1e-12 of itself) counts as equal to it, and so not as more.
-- A count by weight that's within rounding of a half (about 4e-15 of itself) rounds up.
+- A count or a freedom by weight that's within rounding of a half (about 4e-15 of itself) rounds up.
+- `dominant_strata` compares the rounded freedom with both of its limits, and is listed even beside `few_clusters` or `dominant_clusters`.
 - A cluster is alone in its stratum if the whole design has no other there, even one that has no members.
 - An effective size compares with a simple random sample of the whole population, drawn with replacement, that's expected to hold as many members. A percentile has the smaller of its two shares' effective sizes.
 - A ratio's sample size and grade leave out the records whose numerator and denominator are both 0.

@@ -5,7 +5,7 @@ import ./estimate { Estimate, Interval, critical_value, heeds, report }
 import ./estimators { Observation, Plan }
 import ./percentiles
 import ./problem { Problem }
-import ./weighing { count_by_weight }
+import ./weighing { weigh }
 
 pub fn total(plan: Plan, observations: [Observation], confidence: F64) -> Estimate fails Problem {
   claim if succeeds {
@@ -13,7 +13,7 @@ pub fn total(plan: Plan, observations: [Observation], confidence: F64) -> Estima
   }
 
   claim if succeeds {
-    heeds(result, count_by_weight(plan.design, observations, is_total: true))
+    heeds(result, weigh(plan.design, observations, is_total: true))
   }
 
   claim if 0.0 < confidence < 1.0 { succeeds or fails :overflow }
@@ -27,7 +27,7 @@ pub fn total(plan: Plan, observations: [Observation], confidence: F64) -> Estima
 pub fn mean(plan: Plan, observations: [Observation], confidence: F64) -> Estimate fails Problem {
   claim if succeeds { is_about(result, plan, observations) }
   claim if succeeds {
-    heeds(result, count_by_weight(plan.design, observations, is_total: false))
+    heeds(result, weigh(plan.design, observations, is_total: false))
   }
 
   claim never fails :bad_value(_)
@@ -47,7 +47,7 @@ pub fn ratio(plan: Plan, observations: [Observation], confidence: F64) -> Estima
   claim if succeeds {
     heeds(
       result,
-      count_by_weight(
+      weigh(
         plan.design,
         observations.filter(one => one.value != 0.0 or one.denominator != 0.0),
         is_total: false,
@@ -75,7 +75,7 @@ pub fn percentile(
 ) -> Estimate fails Problem {
   claim if succeeds { is_about(result, plan, observations) }
   claim if succeeds {
-    heeds(result, count_by_weight(plan.design, observations, is_total: false))
+    heeds(result, weigh(plan.design, observations, is_total: false))
   }
 
   claim never fails :bad_value(_)

@@ -3,13 +3,14 @@
 
 import ./analysis { is_about }
 import ./design { Design }
-import ./estimate { Estimate, Interval, critical_value }
+import ./estimate { Estimate, Interval, critical_value, heeds }
 import ./estimators { Effects, Observation, Plan, Statistic }
 import ./problem { Problem }
 import ./reliability { Concern, Contrast, Grade, concerns_about_contrast, grade_for }
 import ./student
 import ./sums { norm }
 import ./variance { Errors, no_errors }
+import ./weighing { weigh }
 
 pub type Comparison {
   // Each side's estimate, just as it is alone.
@@ -72,13 +73,15 @@ pub fn Side.new(
   observations: [Observation],
   confidence: F64,
 ) -> Side fails Problem {
-  claim if succeeds and kind != :ratio { is_about(result.estimate, plan, observations) }
+  claim if succeeds and kind != :ratio {
+    is_about(result.estimate, plan, observations)
+      and heeds(result.estimate, weigh(plan.design, observations, is_total: kind == :total))
+  }
+
+  spec relevant = observations.filter(one => one.value != 0.0 or one.denominator != 0.0)
   claim if succeeds and kind == :ratio {
-    is_about(
-      result.estimate,
-      plan,
-      observations.filter(one => one.value != 0.0 or one.denominator != 0.0),
-    )
+    is_about(result.estimate, plan, relevant)
+      and heeds(result.estimate, weigh(plan.design, relevant, is_total: false))
   }
 
   claim if succeeds { has_answers(result.answers, plan, kind, rows, observations) }

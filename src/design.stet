@@ -20,17 +20,24 @@ pub type SingleCluster =
 pub type Design {
   // A cluster's position in this set is its number.
   pub readonly clusters: Set<Cluster>,
-  // The numbers of each stratum's clusters.
+  // The numbers of each stratum's clusters. A stratum's position in this map is its own number.
   pub readonly strata: Map<Text, List<Int>>,
+  // The number of each cluster's stratum, which is much faster to go by than its label.
+  pub readonly stratum_numbers: List<Int>,
   pub readonly single_cluster: SingleCluster,
   // How many clusters the population has, in each stratum that the user gave a count for.
   pub readonly counts: Map<Text, Int> = Map(),
+  // The share of each stratum's clusters that weren't sampled. It's empty without any counts.
+  unsampled_shares: List<F64> = [],
   // What each cluster's deviation is multiplied by, to allow for those. It's empty without any.
   pub readonly corrections: List<F64> = [],
 }
   claim @clusters.size > @strata.size
   // A cluster is only ever compared with the others of its own stratum.
   claim are_grouped(@clusters.keys(), @clusters.size, @strata)
+  claim @stratum_numbers.size == @clusters.size and every cluster, number in @stratum_numbers {
+    @strata.position(@clusters.key_at(cluster).stratum) == number
+  }
   claim @corrections.is_empty() == @counts.is_empty()
 
 // `sampled` has the cluster of each record, in any order.
@@ -79,7 +86,9 @@ pub fn Design.new(sampled: [Cluster], single_cluster: SingleCluster) -> Design f
   }
 
   if clusters.size <= strata.size { fail :no_degrees_of_freedom }
-  Design { clusters, strata, single_cluster }
+  stratum_numbers =
+    distinct.map(cluster => strata.position(cluster.stratum) else panic("every stratum is listed"))
+  Design { clusters, strata, stratum_numbers, single_cluster }
 }
 
 // Fails for the first count that can't be right.
@@ -90,7 +99,12 @@ pub fn Design.with_counts(take self, counts: Map<Text, Int>) -> Design fails Pro
   }
 
   claim if succeeds {
-    identical(result, Design { ..self, counts, corrections: result.corrections })
+    identical(result, Design {
+      ..self,
+      counts,
+      unsampled_shares: result.unsampled_shares,
+      corrections: result.corrections,
+    })
   }
 
   for stratum, count in counts {
@@ -99,8 +113,13 @@ pub fn Design.with_counts(take self, counts: Map<Text, Int>) -> Design fails Pro
     }
   }
 
-  corrections = if counts.is_empty() { List<F64>() } else { @corrections_for(counts) }
-  Design { ..self, counts, corrections }
+  if counts.is_empty() {
+    return Design { ..self, counts, unsampled_shares: [], corrections: [] }
+  }
+
+  shares = @strata.map((stratum, sampled) => unsampled_share(sampled.size, counts.get(stratum)))
+  corrections = @corrections_for(shares)
+  Design { ..self, counts, unsampled_shares: shares, corrections }
 }
 
 spec fn Design.allows(self, stratum: Text, count: Int) -> Bool {
@@ -121,23 +140,11 @@ pub spec fn Design.refuses_first(self, counts: Map<Text, Int>, stratum: Text) ->
 // A stratum's part of a variance is multiplied by the share of its clusters that weren't sampled.
 // Under `average`, each lone cluster's stratum borrows an equal slice of every measured one's part,
 // and multiplies that by its own share.
-fn Design.corrections_for(self, counts: Map<Text, Int>) -> List<F64> {
-  var borrowed = 0.0
-  if @single_cluster == :average {
-    lone = @strata.filter_map((stratum, sampled) => {
-      if sampled.size == 1 { some(unsampled_share(1, counts.get(stratum))) } else { none }
-    })
-
-    borrowed = sum_of(lone, share => share) / F64(@strata.size - lone.size)
-  }
-
-  var corrections = List.filled(@clusters.size, 0.0)
-  for stratum, sampled in @strata {
-    correction = (unsampled_share(sampled.size, counts.get(stratum)) + borrowed).sqrt()
-    for cluster in sampled { corrections[cluster] = correction }
-  }
-
-  corrections
+fn Design.corrections_for(self, shares: [F64]) -> List<F64> {
+  lone =
+    List.filled_by(shares.size, stratum => stratum).filter(stratum => @borrows_variance(stratum))
+  borrowed = sum_of(lone, stratum => shares[stratum]) / F64(@strata.size - lone.size)
+  @stratum_numbers.map(stratum => (shares[stratum] + borrowed).sqrt())
 }
 
 // Subtracting whole numbers first keeps every digit, even if nearly all were sampled.
@@ -174,8 +181,20 @@ pub fn Design.is_same(self, other: Design) -> Bool {
 
 // Whether the user said that this cluster was sure to be chosen.
 pub fn Design.is_certain(self, cluster: Int) -> Bool {
-  @single_cluster == :certainty and @strata[@clusters.key_at(cluster).stratum].size == 1
+  @single_cluster == :certainty and @sampled_in(@stratum_numbers[cluster]) == 1
 }
+
+// Whether this stratum has no variance of its own, and takes the average of the others'.
+pub fn Design.borrows_variance(self, stratum: Int) -> Bool {
+  @single_cluster == :average and @sampled_in(stratum) == 1
+}
+
+// Returns the share of this stratum's clusters that weren't sampled, or 1 if it has no count.
+pub fn Design.unsampled_share_of(self, stratum: Int) -> F64 {
+  if @counts.is_empty() { 1.0 } else { @unsampled_shares[stratum] }
+}
+
+fn Design.sampled_in(self, stratum: Int) -> Size { @strata.value_at(stratum).size }
 
 // Whether the counts leave nothing of this cluster's part of a variance.
 pub fn Design.is_counted_out(self, cluster: Int) -> Bool {

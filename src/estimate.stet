@@ -6,7 +6,7 @@ import ./problem { Problem }
 import ./reliability { Concern, Evidence, Grade, Spread, concerns_about, grade_for }
 import ./student
 import ./sums { is_magnitude }
-import ./weighing { count_by_weight }
+import ./weighing { ByWeight, weigh }
 
 pub type Estimate {
   pub readonly value: F64,
@@ -87,10 +87,16 @@ pub fn Interval.around_mean(
   Interval { ..interval, is_beyond_the_data }
 }
 
-// Whether the grade is as low as this count by weight calls for.
-pub spec fn heeds(found: Estimate, clusters_by_weight: Int?) -> Bool {
-  count = clusters_by_weight else return true
-  (count >= 5 or found.grade == :unreliable) and (count >= 9 or found.grade != :reliable)
+// Whether the grade is as low as this count and this freedom by weight call for. The freedom's
+// concerns are named, since they're ones that a comparison takes from its sides.
+pub spec fn heeds(found: Estimate, by_weight: ByWeight) -> Bool {
+  (if by_weight.clusters is some(count) {
+    (count >= 5 or found.grade == :unreliable) and (count >= 9 or found.grade != :reliable)
+  })
+    and (if by_weight.freedom is some(freedom) and freedom < 4 {
+      found.grade != :reliable
+        and (found.concerns.has(:dominant_strata) or found.concerns.has(:few_comparisons))
+    })
 }
 
 // Grades a statistic, or fails if any of its numbers overflowed.
@@ -134,7 +140,7 @@ pub fn report(
   }
 
   claim if succeeds {
-    heeds(result, count_by_weight(design, observations, statistic.is_total))
+    heeds(result, weigh(design, observations, statistic.is_total))
   }
 
   Statistic { value, errors, effective_size, is_total } = statistic
@@ -150,7 +156,8 @@ pub fn report(
   if effective_size is some(size) and not size.is_finite() { fail :overflow }
 
   clusters = Set.of(observations.map(one => one.cluster))
-  strata = Set.of(clusters.map(number => copy design.clusters.key_at(number).stratum))
+  strata = Set.of(clusters.map(number => design.stratum_numbers[number]))
+  by_weight = weigh(design, observations, is_total)
   concerns = concerns_about(Evidence {
     value,
     standard_error,
@@ -162,7 +169,8 @@ pub fn report(
     records: observations.size,
     clusters: clusters.size,
     strata: strata.size,
-    clusters_by_weight: count_by_weight(design, observations, is_total),
+    clusters_by_weight: by_weight.clusters,
+    freedom_by_weight: by_weight.freedom,
   })
 
   Estimate {

@@ -7,6 +7,7 @@ pub table Concern      | grade: Grade | reason: Str {
   few_records          | :unreliable  | "fewer than 30 records"
   few_clusters         | :unreliable  | "records from fewer than 5 clusters"
   dominant_clusters    | :unreliable  | "counted by weight, it rests on fewer than 5 clusters"
+  dominant_strata      | :unreliable  | "counted by weight, it has fewer than 4 degrees of freedom"
   few_differences      | :unreliable  | "the sides differ in fewer than 30 records or 5 clusters"
   no_variation         | :unreliable  | "no variation between clusters"
   beyond_the_data      | :unreliable  | "the interval runs past the sampled values"
@@ -46,6 +47,8 @@ pub data Evidence {
   strata: Size,
   // This is none if no cluster has a size to count it by.
   clusters_by_weight: Int?,
+  // This is none if no stratum has a load.
+  freedom_by_weight: Int?,
 }
 
 // Lists the most serious first.
@@ -93,6 +96,8 @@ fn Evidence.raises(self, concern: Concern) -> Bool {
     :few_clusters => @has_few_clusters()
     :dominant_clusters =>
       @clusters_by_weight is some(count) and count < 5 and not @has_few_clusters()
+    :dominant_strata =>
+      @freedom_by_weight is some(freedom) and freedom < 4 and 2 * freedom < @clusters - @strata
     :few_differences => false
     :no_variation => @spread == :flat
     :beyond_the_data => @is_beyond_the_data

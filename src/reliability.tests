@@ -11,6 +11,7 @@ const sound = Evidence {
   clusters: 9,
   strata: 1,
   clusters_by_weight: 9,
+  freedom_by_weight: 4,
 }
 
 fn verdict(evidence: Evidence) -> Text {
@@ -43,9 +44,24 @@ test "clusters are counted by weight too, unless the plain count already says as
     == "unreliable: few_clusters few_comparisons"
 }
 
+test "a freedom by weight below 4 is unreliable if it's also below half of the plain one" {
+  expect verdict(Evidence { ..sound, freedom_by_weight: none }) == "reliable: "
+  expect verdict(Evidence { ..sound, freedom_by_weight: 4, clusters: 100 }) == "reliable: "
+
+  dominated = Evidence { ..sound, freedom_by_weight: 3 }
+  expect verdict(dominated) == "unreliable: dominant_strata"
+  expect verdict(Evidence { ..dominated, strata: 2 })
+    == "unreliable: dominant_strata few_comparisons"
+  expect verdict(Evidence { ..dominated, strata: 3 }) == "caution: few_comparisons"
+  expect verdict(Evidence { ..dominated, clusters_by_weight: 4, spread: :flat })
+    == "unreliable: dominant_clusters dominant_strata no_variation"
+}
+
 test "the counts by weight have reasons to print" {
   expect Concern.dominant_clusters.reason == "counted by weight, it rests on fewer than 5 clusters"
   expect Concern.uneven_clusters.reason == "counted by weight, it rests on fewer than 9 clusters"
+  expect Concern.dominant_strata.reason
+    == "counted by weight, it has fewer than 4 degrees of freedom"
 }
 
 test "an error is compared with the estimate's magnitude" {
@@ -79,4 +95,5 @@ test "nor is one that counts took the width from, but that adds nothing to other
   expect verdict(narrowed) == "caution: tied_values"
   expect verdict(Evidence { ..narrowed, strata: 2 }) == "caution: few_comparisons"
   expect verdict(Evidence { ..narrowed, records: 29 }) == "unreliable: few_records"
+  expect verdict(Evidence { ..narrowed, freedom_by_weight: 3 }) == "unreliable: dominant_strata"
 }

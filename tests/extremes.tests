@@ -345,15 +345,17 @@ data Verdict { grade: Grade, concerns: List<Concern>, is_point: Bool }
 fn Verdict.about_the_sample(self) -> List<Concern> {
   @concerns.filter(
     concern => concern is not :large_error | :very_large_error | :small_effective_size
-      | :beyond_the_data
+      | :beyond_the_data | :dominant_strata
   )
 }
 
-// Counts may only add a concern, or lower a grade, to keep a point from being called reliable.
+// Counts may only add a concern, or lower a grade, to keep a point from being called reliable, or
+// by leaving the error to a few strata. The model checks when they do that.
 fn Verdict.check_against(self, plain: Verdict) {
   if @is_point and plain.about_the_sample().is_empty() and @concerns == [:tied_values] { return }
   expect @about_the_sample() == plain.about_the_sample()
-  expect Int(@grade) <= Int(plain.grade) and not (@is_point and @grade == :reliable)
+  expect Int(@grade) <= Int(plain.grade) or @concerns.has(:dominant_strata)
+  expect not (@is_point and @grade == :reliable)
 }
 
 // Counts can shrink an error to about 1e-16 of its values. That can only take its effective size
@@ -452,7 +454,7 @@ test "whatever the floats, counts only narrow an error bar" (
 }
 
 // These have enough records and clusters to be reliable, and their values may have many ties.
-test "counts only lower a grade where they leave an interval of no width" (
+test "counts only lower a grade where they leave dominant strata, or an interval of no width" (
   seed: u64,
   choices: Choices,
 ) {

@@ -179,19 +179,44 @@ fn Model.compare_sizes(self, effective_size: F64?, found: Estimate) {
 }
 
 // Adds up each cluster's size in whole numbers, so a half is exact.
-fn Model.count_by_weight(self, question: Question) -> Int? {
-  var sizes = Map<(Int, Int), Int>()
-  for record in @members() {
-    if @single_cluster == :certainty and @clusters_in(record.stratum).size == 1 { continue }
-    sizes.get_or_insert((record.stratum, record.cluster), 0) += record.weight * match question {
+fn Model.sizes_in(self, stratum: Int, question: Question) -> List<Int> {
+  if @single_cluster == :certainty and @clusters_in(stratum).size == 1 { return [] }
+  var sizes = Map<Int, Int>()
+  for record in @members().filter(record => record.stratum == stratum) {
+    sizes.get_or_insert(record.cluster, 0) += record.weight * match question {
       :total => Int(record.y).abs()
       :ratio(shift) => (record.x + shift).abs()
       :mean | :share_below(_) | :share_above(_) => 1
     }
   }
 
-  (sum, squares) = (sizes.values().sum(), sizes.values().sum(size => size * size))
+  sizes.values()
+}
+
+fn Model.count_by_weight(self, question: Question) -> Int? {
+  sizes = @strata().flat_map(stratum => @sizes_in(stratum, question))
+  (sum, squares) = (sizes.sum(), sizes.sum(size => size * size))
   if sum == 0 { none } else { sum.mul_div(sum, squares, :half_up) }
+}
+
+// Every count divides 420, and every freedom divides 6, so this is exact too.
+fn Model.freedom_by_weight(self, question: Question) -> i128? {
+  var loads = List<(i128, Int)>(), lone: i128 = 0
+  for stratum in @strata() {
+    (sizes, sampled) = (@sizes_in(stratum, question), @clusters_in(stratum).size)
+    factor = @count_of(stratum).map(count => 420 - 420 * sampled / count) else 420
+    load = i128(factor * sizes.sum(size => size * size))
+    if sampled == 1 and @single_cluster == :average {
+      lone += load
+    } else {
+      loads.push((load, max(sizes.count(size => size > 0) - 1, 1)))
+    }
+  }
+
+  loads.push((lone, 1))
+  sum = loads.sum(((load, _)) => load)
+  squares = loads.sum(((load, freedom)) => load * load * (6 / freedom))
+  if sum == 0 { none } else { (12 * sum * sum + squares) / (2 * squares) }
 }
 
 // Applies the README's table of concerns. It reads the package's own numbers, once they've been
@@ -216,6 +241,12 @@ fn Model.compare_grade(
     (:few_records, members.size < 30),
     (:few_clusters, clusters < 5),
     (:dominant_clusters, by_weight is some(count) and count < 5 and clusters >= 5),
+    (
+      :dominant_strata,
+      @freedom_by_weight(question) is some(freedom)
+        and freedom < 4
+        and 2 * freedom < clusters - strata,
+    ),
     (:no_variation, not varies),
     (:beyond_the_data, is_beyond),
     (:very_large_error, error > 0.3 * magnitude),

@@ -67,7 +67,7 @@ test "a large school doesn't count against a mean if it was sure to be chosen" {
   expect certain.standard_error.is_near(0.222597, 1e-6) and verdict(certain) == "reliable"
 
   uncertain = sample_of(pupils, each(:center, :average)).mean(pupil => pupil.y)
-  expect verdict(uncertain) == "unreliable dominant_clusters"
+  expect verdict(uncertain) == "unreliable dominant_clusters dominant_strata"
 }
 
 test "a mean's grade falls as one school's weight rises" {
