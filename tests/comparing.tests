@@ -335,3 +335,26 @@ test "few differences are listed just after dominant clusters" {
   expect verdict(sample.compare_means(score, sample, score))
     == "unreliable dominant_clusters few_differences no_variation"
 }
+
+// Compares 600 pupils' mean height with what it was, as `recorded`. Four have grown by 1 cm.
+fn growth(method: Method, recorded: fn(F64) -> F64) -> Comparison {
+  records = List.filled_by(600, i => Pupil { school: i / 30, number: i % 30 })
+  sample = sample_of(records, method: method)
+  sample.compare_means(
+    pupil => height(pupil) + if pupil.school < 4 and pupil.number == 0 { 1.0 } else { 0.0 },
+    sample,
+    pupil => recorded(height(pupil)),
+  )
+}
+
+fn height(pupil: Pupil) -> F64 { F64(100 + pupil.school + pupil.number) }
+
+test "heights that went through meters don't hide how few pupils grew" {
+  method = each(Method.all)
+  for gap in [growth(method, cm => cm), growth(method, cm => cm / 100.0 * 100.0)] {
+    expect rounds_to(gap.difference, 0.00666667) and rounds_to(gap.p_value, 0.0420863)
+    expect verdict(gap) == "unreliable few_differences"
+  }
+
+  expect verdict(growth(method, cm => cm + 0.000_001)) == "reliable"
+}
