@@ -363,3 +363,63 @@ test "the jackknife's rounding in a stratum that was sampled whole hides no erro
   expect gap.first.standard_error > 0.0
   expect (gap.standard_error / gap.first.standard_error).is_near(1.0, 1e-12)
 }
+
+// The number that two sides may differ in.
+type Field = value_of_total | value_of_mean | numerator | denominator
+
+fn have_few_differences(field: Field, first: [F64], second: [F64]) -> Bool {
+  sample = Sample<Int>.new(List.filled_by(first.size, row => row), row => Draw {
+    cluster: "{row % 10}",
+    weight: 1.0,
+  })
+
+  gap = match field {
+    :value_of_total => sample.compare_totals(row => first[row], sample, row => second[row])
+    :value_of_mean => sample.compare_means(row => first[row], sample, row => second[row])
+    :numerator =>
+      sample.compare_ratios(row => first[row], _ => 1.0, sample, row => second[row], _ => 1.0)
+    :denominator =>
+      sample.compare_ratios(_ => 1.0, row => first[row], sample, _ => 1.0, row => second[row])
+  }
+
+  gap.concerns.has(:few_differences)
+}
+
+// The changes and the noise each come as close to 1e-12 as floats can be trusted to.
+test "only real changes tell two sides apart, whatever noise the other records have" (seed: u64) {
+  var rng = random.new(seed)
+  (records, clusters) = each((30, 5), (29, 5), (30, 4))
+  unit = each(1.0, -1.0).ldexp(rng.between(-800, 800))
+  before = List.filled_by(100, _ => unit * (0.5 + rng.float()).ldexp(rng.between(-20, 20)))
+  var after = before.map(value => value * (1.0 + 0.999e-12 * (2.0 * rng.float() - 1.0)))
+  for change in 0..records {
+    row = 10 * (change / clusters) + change % clusters
+    after[row] = before[row] * [1.0 + 1.001e-12, 1.0 - 1.001e-12, 2.0, 0.0][rng.below(4)]
+  }
+
+  for field in Field.all {
+    expect have_few_differences(field, before, after) == (records < 30 or clusters < 5)
+    expect have_few_differences(field, after, before) == (records < 30 or clusters < 5)
+  }
+}
+
+test "two values are alike up to exactly 1e-12 of the larger, however large or small they are" {
+  (one, other, are_alike) = each(
+    (1e12, 1e12 - 1.0, true),
+    (1e12 - 1.0, 1e12 - 2.0, false),
+    (0.0, -0.0, true),
+    (0.0, 5e-324, false),
+    (3e-312, 3e-312 + 5e-324, false),
+    (1.0, -1.0, false),
+    (1e300, 1e300 + 1e287, true),
+    (1e300, 2e300, false),
+  )
+
+  // These two decide it, since just 29 other records differ.
+  first = [one] + List.filled(29, 1.0)
+  second = [other] + List.filled(29, 2.0)
+  for field in [Field.value_of_total, :value_of_mean, :numerator] {
+    expect have_few_differences(field, first, second) == are_alike
+    expect have_few_differences(field, second, first) == are_alike
+  }
+}
