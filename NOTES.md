@@ -33,7 +33,7 @@
 - A cluster is alone in its stratum if the whole design has no other there, even one that has no members.
 - An effective size compares with a simple random sample of the whole population, drawn with replacement, that's expected to hold as many members. A percentile has the smaller of its two shares' effective sizes.
 - A ratio's sample size and grade leave out the records whose numerator and denominator are both 0.
-- A record that's in neither group doesn't tell two means apart. Values are compared exactly, so any change in one does.
+- A record that's in neither group doesn't tell two means apart.
 - Two samples are only the same if their labels are, and their records with a weight of 0 are in the same clusters too. The records' other fields, and their type, may differ.
 - A comparison's allowance for rounding is the sum of its two sides'. So a side that's some 1e15 times the other's error leaves the difference with an error of 0.
 - A comparison whose error is above 0 but below about 2e-308 is refused as an overflow, since its p-value would lose digits.

@@ -4,7 +4,7 @@
 pub module
 
 import ./src/analysis
-import ./src/comparison { Answer, Kind, Side, are_few }
+import ./src/comparison { Answer, Kind, Side, are_few, differ }
 import ./src/design { Cluster, Design }
 import ./src/estimate
 import ./src/estimators { Observation, Placement, Plan }
@@ -257,8 +257,10 @@ fn Sample.compare<Row: Owned, Other: Owned>(
     result.concerns.has(:few_differences) == are_few(
       @plan,
       range_list(0, @plan.records.size).filter(
-        row => @answer_at(row, kind, value_of, denominator_of)
-          != other.answer_at(row, kind, other_value_of, other_denominator_of)
+        row => differ(
+          @answer_at(row, kind, value_of, denominator_of),
+          other.answer_at(row, kind, other_value_of, other_denominator_of),
+        )
       ),
     )
   }
@@ -270,9 +272,11 @@ fn Sample.compare<Row: Owned, Other: Owned>(
   second = other.side(kind, other_value_of, other_denominator_of, confidence)
   proof filter_same(
     range_list(0, @plan.records.size),
-    row => first.answers[row] != second.answers[row],
-    row => @answer_at(row, kind, value_of, denominator_of)
-      != other.answer_at(row, kind, other_value_of, other_denominator_of),
+    row => differ(first.answers[row], second.answers[row]),
+    row => differ(
+      @answer_at(row, kind, value_of, denominator_of),
+      other.answer_at(row, kind, other_value_of, other_denominator_of),
+    ),
   )
   comparison.between(@plan, first, second, confidence)
 }

@@ -137,7 +137,8 @@ pub fn between(plan: Plan, first: Side, second: Side, confidence: F64) -> Compar
   claim if succeeds {
     result.concerns.has(:few_differences) == are_few(
       plan,
-      range_list(0, plan.records.size).filter(row => first.answers[row] != second.answers[row]),
+      range_list(0, plan.records.size)
+        .filter(row => differ(first.answers[row], second.answers[row])),
     )
   }
 
@@ -190,6 +191,23 @@ pub fn between(plan: Plan, first: Side, second: Side, confidence: F64) -> Compar
   }
 }
 
+// Whether a record with these answers on the two sides tells them apart.
+pub fn differ(first: Answer?, second: Answer?) -> Bool {
+  match (first, second) {
+    (some(one), some(other)) =>
+      are_apart(one.value, other.value) or are_apart(one.denominator, other.denominator)
+    (none, none) => false
+    else => true
+  }
+}
+
+// A gap of up to 1e-12 of the larger may just be rounding in the user's data, as from a change of
+// units. It's the gap that's scaled, since near the limit that's exact, even for the tiniest
+// floats.
+fn are_apart(one: F64, other: F64) -> Bool {
+  (one - other).abs() * 1e12 > max(one.abs(), other.abs())
+}
+
 // Whether these records are fewer than 30, or lie in fewer than 5 clusters.
 pub spec fn are_few(plan: Plan, rows: [Int]) -> Bool {
   rows.size < 30 or Set.of(rows.map(row => plan.records[row].cluster)).size < 5
@@ -212,13 +230,14 @@ fn errors_of_difference(design: Design, first: Effects, second: Effects) -> Erro
 // Returns the cluster of each record that tells the sides apart. One with no weight is in neither
 // group, so it never does.
 fn clusters_of_differences(plan: Plan, first: [Answer?], second: [Answer?]) -> List<Int> {
-  claim result == range_list(0, plan.records.size)
-    .filter(row => first[row] != second[row])
-    .map(row => plan.records[row].cluster)
+  claim result
+    == range_list(0, plan.records.size)
+      .filter(row => differ(first[row], second[row]))
+      .map(row => plan.records[row].cluster)
 
   var clusters = List<Int>()
   for row, record in plan.records {
-    if first[row] != second[row] { clusters.push(record.cluster) }
+    if differ(first[row], second[row]) { clusters.push(record.cluster) }
   }
 
   clusters
