@@ -509,3 +509,32 @@ test "a large offset can round an interval to a point too" {
   expect sample.mean(row => row.goats + 1e15, confidence: 0.01).concerns == [:tied_values]
   expect sample.mean(row => row.goats + 1e15, confidence: 0.1).grade == :reliable
 }
+
+// Takes how many of each village's homes have a goat. The rest have none.
+fn goat_owners(owners: [Int], homes: Int, method: Method, weight: F64 = 1.0) -> Sample<Home> {
+  rows = List.filled_by(
+    homes * owners.size,
+    i => home("a{i / homes}", weight, if i % homes < owners[i / homes] { 1.0 } else { 0.0 }),
+  )
+  sample_of(rows, method: method)
+}
+
+test "a total of nine records is unreliable, even if the rest are given as 0" {
+  sample = goat_owners([1, 1, 1, 1, 1, 1, 1, 1, 1, 0], 30, each(Method.all))
+  total = sample.total(row => row.goats)
+  expect matches(total, 9.0, 1.0) and total.sample_size == 300
+  expect total.concerns == [:few_records] and total.grade == :unreliable
+  expect summary(total) == summary(sample.subgroup(row => row.goats > 0.0).total(row => row.goats))
+
+  mean = sample.mean(row => row.goats)
+  expect mean.value == 0.03 and mean.grade == :reliable
+}
+
+test "a total needs 30 values other than 0" {
+  method = each(Method.all)
+  short = goat_owners([3, 3, 3, 3, 3, 3, 3, 3, 3, 2], 30, method).total(row => row.goats)
+  expect short.value == 29.0 and short.concerns == [:few_records]
+
+  enough = goat_owners([3, 3, 3, 3, 3, 3, 3, 3, 2, 4], 30, method).total(row => row.goats)
+  expect enough.value == 30.0 and enough.grade == :reliable
+}
