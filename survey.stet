@@ -124,6 +124,12 @@ pub fn Sample.total(self, value_of: fn(Row) -> F64?, confidence: F64 = 0.95) -> 
     @has_every_value(value_of) and result.sample_size == @members.size
   }
 
+  // However many zeros there are, they can't make up for a lack of other values.
+  claim if succeeds {
+    result.concerns.has(:few_records) == @has_few_values(value_of)
+      and if @has_few_values(value_of) { result.grade == :unreliable }
+  }
+
   claim if fails :bad_value(row) { @lacks_value(row, value_of) }
   claim if 0.0 < confidence < 1.0 and @has_every_value(value_of) { succeeds or fails :overflow }
 
@@ -250,6 +256,10 @@ fn Sample.compare<Row: Owned, Other: Owned>(
   }
 
   claim if succeeds and (@members.size < 30 or other.members.size < 30) {
+    result.grade == :unreliable
+  }
+
+  claim if succeeds and kind == :total and (@has_few_values(value_of) or other.has_few_values(other_value_of)) {
     result.grade == :unreliable
   }
 
@@ -469,6 +479,11 @@ spec fn is_usable(value: F64?) -> Bool { value is some(number) and number.is_fin
 
 spec fn Sample.has_every_value(self, value_of: fn(Row) -> F64?) -> Bool {
   every member in @members { is_usable(value_of(@rows[member.row])) }
+}
+
+// Whether fewer than 30 members have a value other than 0.
+spec fn Sample.has_few_values(self, value_of: fn(Row) -> F64?) -> Bool {
+  @members.count(member => value_of(@rows[member.row]) != 0.0) < 30
 }
 
 // Whether this record is a member, and its value is missing or isn't finite.

@@ -238,7 +238,7 @@ fn Model.compare_grade(
   (error, magnitude) = (found.standard_error, found.value.abs())
 
   serious: List<(Concern, Bool)> = [
-    (:few_records, members.size < 30),
+    (:few_records, members.count(record => not is_total or record.y != 0) < 30),
     (:few_clusters, clusters < 5),
     (:dominant_clusters, by_weight is some(count) and count < 5 and clusters >= 5),
     (
