@@ -16,6 +16,7 @@
 13. Counts never change an estimate's value, sample size or degrees of freedom.
 14. Without counts, every number and refusal is exactly what it was before counts could be given, and about as fast.
 15. An estimate whose freedom by weight is below 4 is never reliable, nor is a comparison with it as a side.
+16. A total with fewer than 30 values other than 0 is always unreliable.
 
 ## Other rules
 - Labels are compared exactly, so "North" and "north " are two strata.

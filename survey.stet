@@ -259,7 +259,9 @@ fn Sample.compare<Row: Owned, Other: Owned>(
     result.grade == :unreliable
   }
 
-  claim if succeeds and kind == :total and (@has_few_values(value_of) or other.has_few_values(other_value_of)) {
+  claim if succeeds
+      and kind == :total
+      and (@has_few_values(value_of) or other.has_few_values(other_value_of)) {
     result.grade == :unreliable
   }
 
@@ -299,9 +301,13 @@ fn Sample.side(
   confidence: F64,
 ) -> Side fails Problem {
   claim if succeeds { result.estimate.sample_size <= @members.size }
+  claim if succeeds and kind == :total and @has_few_values(value_of) {
+    result.estimate.concerns.has(:few_records)
+  }
+
   claim if succeeds {
     result.answers.size == @plan.records.size and every row, answer in result.answers {
-      answer == @answer_at(row, kind, value_of, denominator_of)
+      identical(answer, @answer_at(row, kind, value_of, denominator_of))
     }
   }
 
@@ -457,8 +463,8 @@ fn Sample.observe(
     result.size == @members.size and every i, member in @members {
       result[i].cluster == member.cluster
         and identical(result[i].weight, member.weight)
-        and value_of(@rows[member.row]) == result[i].value
-        and denominator_of(@rows[member.row]) == result[i].denominator
+        and identical(value_of(@rows[member.row]), some(result[i].value))
+        and identical(denominator_of(@rows[member.row]), some(result[i].denominator))
     }
   }
 

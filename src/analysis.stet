@@ -1,7 +1,7 @@
 // Turns the members' answers into a graded estimate. The user's closures have all been called by
 // now, so what's proved here holds whatever those do, and needn't be proved again for each one.
 
-import ./estimate { Estimate, Interval, critical_value, heeds, report }
+import ./estimate { Estimate, Interval, critical_value, discounts_zeros, heeds, report }
 import ./estimators { Observation, Plan }
 import ./percentiles
 import ./problem { Problem }
@@ -14,6 +14,7 @@ pub fn total(plan: Plan, observations: [Observation], confidence: F64) -> Estima
 
   claim if succeeds {
     heeds(result, weigh(plan.design, observations, is_total: true))
+      and discounts_zeros(result, observations)
   }
 
   claim if 0.0 < confidence < 1.0 { succeeds or fails :overflow }

@@ -3,7 +3,7 @@
 
 import ./analysis { is_about }
 import ./design { Design }
-import ./estimate { Estimate, Interval, critical_value, heeds }
+import ./estimate { Estimate, Interval, critical_value, discounts_zeros, heeds }
 import ./estimators { Effects, Observation, Plan, Statistic }
 import ./problem { Problem }
 import ./reliability { Concern, Contrast, Grade, concerns_about_contrast, grade_for }
@@ -84,6 +84,7 @@ pub fn Side.new(
       and heeds(result.estimate, weigh(plan.design, relevant, is_total: false))
   }
 
+  claim if succeeds and kind == :total { discounts_zeros(result.estimate, observations) }
   claim if succeeds { has_answers(result.answers, plan, kind, rows, observations) }
 
   alone = match kind {

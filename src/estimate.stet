@@ -99,6 +99,13 @@ pub spec fn heeds(found: Estimate, by_weight: ByWeight) -> Bool {
     })
 }
 
+// Whether a total has `few_records` just when too few of its values aren't 0, and is graded by
+// that.
+pub spec fn discounts_zeros(total: Estimate, observations: [Observation]) -> Bool {
+  are_few = observations.count(one => one.value != 0.0) < 30
+  total.concerns.has(:few_records) == are_few and if are_few { total.grade == :unreliable }
+}
+
 // Grades a statistic, or fails if any of its numbers overflowed.
 pub fn report(
   design: Design,
@@ -143,6 +150,8 @@ pub fn report(
     heeds(result, weigh(design, observations, statistic.is_total))
   }
 
+  claim if succeeds and statistic.is_total { discounts_zeros(result, observations) }
+
   Statistic { value, errors, effective_size, is_total } = statistic
   standard_error = errors.corrected
   Interval { low, high, spread, is_beyond_the_data } = interval
@@ -166,7 +175,7 @@ pub fn report(
     has_width: low < high,
     spread,
     is_beyond_the_data,
-    records: observations.size,
+    records: if is_total { observations.count(one => one.value != 0.0) } else { observations.size },
     clusters: clusters.size,
     strata: strata.size,
     clusters_by_weight: by_weight.clusters,

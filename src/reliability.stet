@@ -41,8 +41,9 @@ pub data Evidence {
   has_width: Bool,
   spread: Spread,
   is_beyond_the_data: Bool,
-  // These count the records behind the estimate, and just the clusters and strata that hold them.
+  // How many records are behind the estimate. A total's leave out those whose value is 0.
   records: Size,
+  // These count just the clusters and strata that hold its records, of any value.
   clusters: Size,
   strata: Size,
   // This is none if no cluster has a size to count it by.

@@ -265,7 +265,7 @@ test "clusters are counted however far apart their sizes are" {
 test "there's no count if no size is above 0" {
   records = List.filled_by(40, cluster => Record { cluster, y: 0.0 })
   sample = sample_of(records + [Record { stratum: 1, cluster: 0, y: each(0.0, 5.0) }], :certainty)
-  expect verdict(sample.total(record => record.y)) == "unreliable no_variation"
+  expect verdict(sample.total(record => record.y)) == "unreliable few_records no_variation"
 }
 
 // A survey in whole numbers. A stratum's count is its sampled clusters times its multiple.
