@@ -538,3 +538,13 @@ test "a total needs 30 values other than 0" {
   enough = goat_owners([3, 3, 3, 3, 3, 3, 3, 3, 2, 4], 30, method).total(row => row.goats)
   expect enough.value == 30.0 and enough.grade == :reliable
 }
+
+test "an error of exactly 15% or 30% gets the better grade, whatever the weights" {
+  (method, weight) = (each(Method.all), each(1.0, 10.0))
+  at_15 = goat_owners([1, 1, 3, 3, 4, 4, 4, 5, 5], 6, method, weight).mean(row => row.goats)
+  expect matches(at_15, 5.0 / 9.0, 1.0 / 144.0) and at_15.grade == :reliable
+
+  at_30 = goat_owners([0, 0, 1, 1, 1, 2, 2, 4, 4], 6, method, weight).mean(row => row.goats)
+  expect matches(at_30, 5.0 / 18.0, 1.0 / 144.0)
+  expect at_30.concerns == [:large_error, :small_effective_size]
+}
