@@ -2,7 +2,7 @@
 // numbers, so the right answer is known, and are passed in units that floats can't hold exactly.
 
 import random
-import survey { Comparison, Draw, Estimate, Method, Sample, SingleCluster }
+import survey { Comparison, Draw, Estimate, Method, Problem, Sample, SingleCluster }
 
 data Record { stratum: Int, cluster: Int, weight: Int, y: Int, x: Int }
 
@@ -422,4 +422,46 @@ test "two values are alike up to exactly 1e-12 of the larger, however large or s
     expect have_few_differences(field, first, second) == are_alike
     expect have_few_differences(field, second, first) == are_alike
   }
+}
+
+// `estimate` takes how much to add to the estimate, which mustn't change its error. That's used to
+// put the error on each limit, and then just inside and just outside the allowance.
+fn check_limits(estimate: fn(F64) -> Estimate fails Problem) {
+  plain = estimate(0.0)
+  for (share, expected) in [
+    (0.15, ""),
+    (0.15 * (1.0 + 0.9e-12), ""),
+    (0.15 * (1.0 + 1.1e-12), "large_error"),
+    (0.3, "large_error"),
+    (0.3 * (1.0 + 0.9e-12), "large_error"),
+    (0.3 * (1.0 + 1.1e-12), "very_large_error"),
+  ] {
+    for sign in [1.0, -1.0] {
+      found = estimate(sign * plain.standard_error / share - plain.value)
+      names = found.concerns.map(concern => concern.name)
+      expect names.filter(name => name.ends_with("large_error")).join(" ") == expected
+    }
+  }
+}
+
+test "an error within 1e-12 of a limit isn't above it, for any estimate in any units" (
+  seed: u64,
+  method: Method,
+) {
+  var rng = random.new(seed)
+  (weight, unit) = (0.1 + 100.0 * rng.float(), (0.5 + rng.float()).ldexp(rng.between(-500, 500)))
+  values = List.filled_by(60, _ => unit * rng.normal())
+  sample = Sample<Int>.new(
+    List.filled_by(values.size, row => row),
+    row => Draw { cluster: "{row % 12}", weight },
+    method: method,
+    counts: Map.of_pairs([("", each(24, 1000))]),
+  )
+
+  check_limits(shift => sample.total(row => values[row] + shift / (60.0 * weight)))
+  check_limits(shift => sample.mean(row => values[row] + shift))
+  check_limits(
+    shift => sample.ratio(row => values[row] + shift * F64(1 + row % 5), row => F64(1 + row % 5))
+  )
+  check_limits(shift => sample.percentile(row => values[row] + shift, 50.0))
 }
