@@ -33,7 +33,7 @@ pub type Estimate {
   claim (@grade == :reliable) == @concerns.is_empty()
   claim if @sample_size < 30 { @grade == :unreliable and @concerns.has(:few_records) }
   claim not @concerns.has(:few_differences)
-  claim if @grade == :reliable { 0.0 < @standard_error <= 0.15 * @value.abs() }
+  claim if @grade == :reliable { 0.0 < @standard_error <= 0.15 * @value.abs() * (1.0 + 1e-12) }
   claim if @grade == :reliable { @low < @high }
   claim if @is_tied_by_counts {
     @concerns == [:tied_values] and (@standard_error == 0.0 or @low == @high)

@@ -54,6 +54,21 @@ pub data Evidence {
 
 // Lists the most serious first.
 pub fn concerns_about(evidence: Evidence) -> List<Concern> {
+  claim result.has(:few_records) == (evidence.records < 30)
+  claim if result.is_empty() {
+    evidence.standard_error != 0.0 and not evidence.has_error_above(0.15)
+  }
+
+  // A low count or freedom by weight never goes without a concern.
+  claim if evidence.clusters_by_weight is some(count) and count < 5 {
+    result.has(:dominant_clusters) or result.has(:few_clusters)
+  }
+
+  claim if evidence.clusters_by_weight is some(count) and count < 9 { not result.is_empty() }
+  claim if evidence.freedom_by_weight is some(freedom) and freedom < 4 {
+    result.has(:dominant_strata) or result.has(:few_comparisons)
+  }
+
   concerns = Concern.all.filter(concern => evidence.raises(concern))
   or_tied(concerns, evidence.standard_error, evidence.has_width)
 }
@@ -86,6 +101,9 @@ fn or_tied(take concerns: List<Concern>, standard_error: F64, has_width: Bool) -
 
 pub fn grade_for(concerns: [Concern]) -> Grade {
   claim (result == :reliable) == concerns.is_empty()
+  claim every concern in concerns {
+    if concern.grade == :unreliable { result == :unreliable }
+  }
 
   if concerns.is_empty() { return :reliable }
   if concerns.any(concern => concern.grade == :unreliable) { :unreliable } else { :caution }
@@ -119,7 +137,10 @@ fn Evidence.has_few_clusters(self) -> Bool { @clusters < 5 }
 
 fn Evidence.has_few_comparisons(self) -> Bool { @clusters - @strata < 8 }
 
-fn Evidence.has_error_above(self, share: F64) -> Bool { @standard_error > share * @value.abs() }
+// The allowance keeps rounding from turning "equal" into "above".
+fn Evidence.has_error_above(self, share: F64) -> Bool {
+  @standard_error > share * @value.abs() * (1.0 + 1e-12)
+}
 
 fn Contrast.raises(self, concern: Concern) -> Bool {
   is_inherited = @of_sides.has(concern)

@@ -219,6 +219,8 @@ fn Model.freedom_by_weight(self, question: Question) -> i128? {
   if sum == 0 { none } else { (12 * sum * sum + squares) / (2 * squares) }
 }
 
+fn is_above(error: F64, limit: F64) -> Bool { error - limit > 1e-12 * limit }
+
 // Applies the README's table of concerns. It reads the package's own numbers, once they've been
 // compared, so that a number on a threshold can't round one way there and the other way here.
 // `varies` and `is_tied` are about the estimate without counts.
@@ -249,11 +251,11 @@ fn Model.compare_grade(
     ),
     (:no_variation, not varies),
     (:beyond_the_data, is_beyond),
-    (:very_large_error, error > 0.3 * magnitude),
+    (:very_large_error, is_above(error, 0.3 * magnitude)),
   ]
 
   var mild: List<(Concern, Bool)> = [
-    (:large_error, 0.15 * magnitude < error <= 0.3 * magnitude),
+    (:large_error, is_above(error, 0.15 * magnitude) and not is_above(error, 0.3 * magnitude)),
     (:small_effective_size, not is_total and found.effective_size is some(size) and size < 29.5),
     (:few_comparisons, clusters - strata < 8),
     (:uneven_clusters, by_weight is some(count) and 5 <= count <= 8 and clusters - strata >= 8),
