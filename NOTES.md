@@ -1,5 +1,8 @@
 # Notes
 
+## Open question
+Should an error bar that counts leave with no width list `tied_values` beside `dominant_strata`, or beside the `few_records` that a total gets for its zeros? The ticket on grades says that it gets `tied_values` "as today", and that a total's other concerns don't change. But today's rule lists it only when nothing else is, and that rule is kept. So such an estimate has just its unreliable concern. The grade is the same either way.
+
 ## Rules that must always hold
 1. My error bars come from the variation between clusters within strata, by the method that I chose.
 2. My degrees of freedom are the sampled clusters minus the strata.
@@ -21,7 +24,7 @@
 ## Other rules
 - Labels are compared exactly, so "North" and "north " are two strata.
 - A sample in which no stratum has two clusters has no degrees of freedom, and is refused whatever the user chose.
-- A call that has both a bad value and a bad confidence level or percent is refused for the value.
+- An estimate that has both a bad value and a bad confidence level or percent is refused for the value.
 - A record with a weight of 0 keeps its cluster in the design, but isn't a member of any estimate, and its values are never read.
 - A standard error that rounding could account for (about 1e-15 of the weighted values' magnitude) is reported as 0. A ratio's allowance grows as its denominators cancel.
 - A denominator that rounding could account for (about 1e-15 of the weighted denominators' magnitude) counts as 0, and is refused. So does what's left of it when the jackknife drops a cluster, going by the magnitude of what's left.
