@@ -210,6 +210,10 @@ pub fn Sample.compare_totals<Row: Owned, Other: Owned>(
   other_value_of: fn(Other) -> F64?,
   confidence: F64 = 0.95,
 ) -> Comparison fails Problem {
+  claim if succeeds and (@has_few_values(value_of) or other.has_few_values(other_value_of)) {
+    result.grade == :unreliable
+  }
+
   @compare(:total, value_of, _ => 1.0, other, other_value_of, _ => 1.0, confidence)
 }
 
