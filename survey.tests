@@ -1,20 +1,15 @@
+import ./tests/helpers { Drawn, sample_of, verdict }
+
 data Home { region: Text, village: Text, weight: F64, goats: F64, people: F64 }
 
 fn home(place: Str, weight: F64, goats: F64, people: F64 = 1.0) -> Home {
   Home { region: place[..1], village: place[1..], weight, goats, people }
 }
 
-fn sample_of(
-  homes: [Home],
-  single_cluster: SingleCluster = :refuse,
-  method: Method = :linearization,
-) -> Sample<Home> {
-  Sample<Home>.new(
-    homes,
-    row => Draw { stratum: row.region, cluster: row.village, weight: row.weight },
-    single_cluster,
-    method,
-  )
+Home is Drawn {
+  fn draw(self) -> Draw {
+    Draw { stratum: @region, cluster: @village, weight: @weight }
+  }
 }
 
 // Small enough to work by hand. These are the villages' weighted totals:
@@ -444,8 +439,7 @@ fn pupils(counts: [(Size, F64)], method: Method) -> Sample<(Int, F64)> {
 }
 
 fn summary(found: Estimate) -> Text {
-  concerns = found.concerns.map(concern => concern.name)
-  "{found.value} ({found.low} to {found.high}) {([found.grade.name] + concerns).join(" ")}"
+  "{found.value} ({found.low} to {found.high}) {verdict(found)}"
 }
 
 test "a high percentile is reliable if it stops short of the largest value" {

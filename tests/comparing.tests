@@ -1,6 +1,7 @@
 // Comparisons whose answers are known, mostly from one survey of 20 schools with 12 pupils each.
 
 import survey { Comparison, Concern, Draw, Method, Problem, Sample, SingleCluster }
+import ./helpers { Drawn, rounds_to, sample_of, verdict }
 
 data Pupil { district: Text = "", school: Int, number: Int, weight: F64 = 1.0 }
 
@@ -18,34 +19,18 @@ fn pupils() -> List<Pupil> {
   List.filled_by(240, i => Pupil { school: i / 12, number: i % 12 })
 }
 
-fn draw_of(pupil: Pupil) -> Draw {
-  Draw { stratum: pupil.district, cluster: "{pupil.school}", weight: pupil.weight }
-}
-
-fn sample_of(
-  records: [Pupil],
-  single_cluster: SingleCluster = :refuse,
-  method: Method = :linearization,
-) -> Sample<Pupil> {
-  Sample<Pupil>.new(records, draw_of, single_cluster, method)
+Pupil is Drawn {
+  fn draw(self) -> Draw {
+    Draw { stratum: @district, cluster: "{@school}", weight: @weight }
+  }
 }
 
 fn girls_and_boys(sample: Sample<Pupil>) -> (Sample<Pupil>, Sample<Pupil>) {
   (sample.subgroup(pupil => pupil.is_girl()), sample.subgroup(pupil => not pupil.is_girl()))
 }
 
-// Whether the number rounds to these six digits.
-fn rounds_to(number: F64?, expected: F64) -> Bool {
-  unit = if expected == 0.0 { 0.0 } else { F64(10).pow(expected.abs().log10().floor() - 5.0) }
-  number is some(found) and found.is_near(expected, unit / 2.0)
-}
-
 fn matches(found: Comparison, difference: F64, error: F64) -> Bool {
   rounds_to(found.difference, difference) and rounds_to(found.standard_error, error)
-}
-
-fn verdict(found: Comparison) -> Text {
-  ([found.grade.name] + found.concerns.map(concern => concern.name)).join(" ")
 }
 
 test "totals from the same schools are compared school by school" {
@@ -142,8 +127,7 @@ test "any difference in how two samples were made keeps them from being compared
 test "samples that were drawn alike are the same, whatever else their records hold" {
   (girls, boys) = girls_and_boys(sample_of(pupils()))
   marks = Sample<(Draw, F64?)>.new(
-    pupils()
-      .map(pupil => (draw_of(pupil), if pupil.is_girl() { none } else { some(score(pupil)) })),
+    pupils().map(pupil => (pupil.draw(), if pupil.is_girl() { none } else { some(score(pupil)) })),
     row => row.0,
   )
   marked = marks.subgroup(row => row.1 is not none)

@@ -2,11 +2,18 @@
 
 import random
 import survey { Comparison, Concern, Draw, Estimate, Grade, Method, Problem, Sample, SingleCluster }
+import ./helpers { Drawn, sample_of }
 
 type Small = Int where 0 <= it <= 5
 type Fraction = F64 where 0.0 < it < 1.0
 
 data Record { is_urban: Bool, cluster: Small, weight: F64, y: F64, x: F64 }
+
+Record is Drawn {
+  fn draw(self) -> Draw {
+    Draw { stratum: "{@is_urban}", cluster: "{@cluster}", weight: @weight.abs() }
+  }
+}
 
 // Any refusal will do, but no number that comes back may be infinite or out of order.
 fn check(estimate: fn() -> Estimate fails Problem) {
@@ -228,25 +235,6 @@ fn check_both_ways(kind: Kind, first: Sample<Record>, second: Sample<Record>, co
   expect (swapped.grade, swapped.concerns) == (found.grade, found.concerns)
 }
 
-fn sample_of(
-  records: [Record],
-  single_cluster: SingleCluster,
-  method: Method,
-  counts: Map<Text, Int> = Map(),
-) -> Sample<Record> {
-  Sample<Record>.new(
-    records,
-    record => Draw {
-      stratum: "{record.is_urban}",
-      cluster: "{record.cluster}",
-      weight: record.weight.abs(),
-    },
-    single_cluster,
-    method,
-    counts,
-  )
-}
-
 test "whatever the floats, swapping the sides of a comparison only mirrors it" (
   records: List<Record>,
   single_cluster: SingleCluster,
@@ -325,15 +313,15 @@ test "other units give the same comparison, unless they take it to the limits of
 // The last count is so large that it only changes the rounding.
 type Coverage = uncounted | whole | all_but_one | next_to_none
 
-fn counts_for(records: [Record], urban: Coverage, rural: Coverage) -> Map<Text, Int> {
-  var counts = Map<Text, Int>()
+fn counts_for(records: [Record], urban: Coverage, rural: Coverage) -> List<(Text, Int)> {
+  var counts = List<(Text, Int)>()
   for is_urban, members in records.group_by(record => record.is_urban) {
     sampled = Set.of(members.map(record => record.cluster)).size
     match if is_urban { urban } else { rural } {
       :uncounted => {}
-      :whole => counts["{is_urban}"] = sampled
-      :all_but_one => counts["{is_urban}"] = sampled + 1
-      :next_to_none => counts["{is_urban}"] = Int.max_value()
+      :whole => counts.push(("{is_urban}", sampled))
+      :all_but_one => counts.push(("{is_urban}", sampled + 1))
+      :next_to_none => counts.push(("{is_urban}", Int.max_value()))
     }
   }
 

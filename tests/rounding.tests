@@ -3,26 +3,14 @@
 
 import random
 import survey { Comparison, Draw, Estimate, Method, Problem, Sample, SingleCluster }
+import ./helpers { Drawn, sample_of }
 
 data Record { stratum: Int, cluster: Int, weight: Int, y: Int, x: Int }
 
-fn sample_of(
-  records: [Record],
-  single_cluster: SingleCluster,
-  method: Method,
-  counts: Map<Text, Int> = Map(),
-) -> Sample<Record> {
-  Sample<Record>.new(
-    records,
-    record => Draw {
-      stratum: "{record.stratum}",
-      cluster: "{record.cluster}",
-      weight: 1.3 * F64(record.weight),
-    },
-    single_cluster,
-    method,
-    counts,
-  )
+Record is Drawn {
+  fn draw(self) -> Draw {
+    Draw { stratum: "{@stratum}", cluster: "{@cluster}", weight: 1.3 * F64(@weight) }
+  }
 }
 
 fn ratio_in(sample: Sample<Record>) -> Estimate {
@@ -296,7 +284,7 @@ test "rounding makes no error bar beside a stratum that was sampled whole" (
   var rng = random.new(seed), records = clusters_alike(each(1, -1), edit rng)
   compared = records.filter(record => records.count(other => other.stratum == record.stratum) > 2)
   records += sampled_whole(edit rng)
-  counts: Map<Text, Int> = Map.of_pairs([("4", 2)])
+  counts: List<(Text, Int)> = [("4", 2)]
   sample = sample_of(records, :certainty, method, counts)
   alike = ratio_in(sample)
   expect alike.standard_error == 0.0 and not alike.concerns.has(:no_variation)
@@ -314,14 +302,14 @@ test "nor does it for a total" {
   var rng = random.new(1)
   records =
     [one, Record { ..one, y: 2 }, Record { ..one, cluster: 1, y: 3 }] + sampled_whole(edit rng)
-  sample = sample_of(records, :refuse, :linearization, Map.of_pairs([("4", 2)]))
+  sample = sample_of(records, :refuse, :linearization, [("4", 2)])
   unit = F64(each(1..30)) / 10.0
   expect sample.total(record => unit * F64(record.y)).standard_error == 0.0
 }
 
 test "an error that's only just more than rounding isn't lost when counts shrink it" {
   records = List.filled_by(100, i => Record { stratum: 0, cluster: i, weight: 1, y: i, x: 1 })
-  sample = sample_of(records, :refuse, each(Method.all), Map.of_pairs([("0", 101)]))
+  sample = sample_of(records, :refuse, each(Method.all), [("0", 101)])
   mean = sample.mean(record => 1e15 + F64(record.y))
   expect mean.standard_error.is_near(F64(1.0 / 12.0).sqrt(), 1e-9)
 }
@@ -333,7 +321,7 @@ test "the jackknife stays exact when any of its lopsided strata were sampled who
   counts = Map
     .of(clusters, ((stratum, _)) => ("{stratum}", clusters.count(other => other.0 == stratum)))
     .filter((_, _) => rng.chance(0.5))
-  sample = sample_of(records, :center, :jackknife, counts)
+  sample = sample_of(records, :center, :jackknife, counts.map((stratum, count) => (stratum, count)))
   gap = sample.compare_ratios(
     record => F64(record.y),
     _ => 1.0,
@@ -358,7 +346,7 @@ test "the jackknife stays exact when any of its lopsided strata were sampled who
 test "the jackknife's rounding in a stratum that was sampled whole hides no error elsewhere" {
   large = Record { stratum: 4, cluster: 100, weight: 1, y: 1, x: Int(10).pow(16) }
   records = one_each([1, 3, 8], [1, 1, 1]) + [large, Record { ..large, cluster: 101, x: 1 }]
-  sample = sample_of(records, :refuse, :jackknife, Map.of_pairs([("4", 2)]))
+  sample = sample_of(records, :refuse, :jackknife, [("4", 2)])
   gap = against_itself(sample, 0.0, record => 2.1 * F64(record.y))
   expect gap.first.standard_error > 0.0
   expect (gap.standard_error / gap.first.standard_error).is_near(1.0, 1e-12)

@@ -1,22 +1,14 @@
 // Checks that an estimate is graded down when its error comes mostly from strata of few clusters.
 
 import survey { Concern, Draw, Estimate, Grade, Method, Sample, SingleCluster }
+import ./helpers { Drawn, sample_of, verdict }
 
 data Pupil { stratum: Text, school: Int, number: Int, weight: F64, score: F64 }
 
-fn sample_of(
-  pupils: [Pupil],
-  method: Method,
-  counts: List<(Text, Int)> = [],
-  single_cluster: SingleCluster = :refuse,
-) -> Sample<Pupil> {
-  Sample<Pupil>.new(
-    pupils,
-    pupil => Draw { stratum: pupil.stratum, cluster: "{pupil.school}", weight: pupil.weight },
-    single_cluster,
-    method,
-    Map.of_pairs(counts),
-  )
+Pupil is Drawn {
+  fn draw(self) -> Draw {
+    Draw { stratum: @stratum, cluster: "{@school}", weight: @weight }
+  }
 }
 
 // Each school has 12 pupils. `score_of` takes a school's number and a pupil's.
@@ -32,12 +24,6 @@ fn schools(stratum: Str, count: Int, weight: F64, score_of: fn(Int, Int) -> Int)
 
 fn score(pupil: Pupil) -> F64 { pupil.score }
 
-fn verdict(grade: Grade, concerns: [Concern]) -> Text {
-  ([grade.name] + concerns.map(concern => concern.name)).join(" ")
-}
-
-fn verdict_on(found: Estimate) -> Text { verdict(found.grade, found.concerns) }
-
 test "a subgroup that's mostly in lone clusters is unreliable if they borrow their variance" {
   var pupils = List<Pupil>()
   for at in 0..10 {
@@ -50,10 +36,10 @@ test "a subgroup that's mostly in lone clusters is unreliable if they borrow the
     (:center, "caution small_effective_size"),
     (:certainty, "reliable"),
   )
-  mean = sample_of(pupils, each(Method.all), [], single_cluster)
+  mean = sample_of(pupils, single_cluster, each(Method.all))
     .subgroup(pupil => pupil.number == 0 or pupil.stratum.starts_with("Country"))
     .mean(score)
-  expect mean.value == 100.0 and verdict_on(mean) == expected
+  expect mean.value == 100.0 and verdict(mean) == expected
   if single_cluster == :average { expect mean.standard_error.is_near(0.0638877, 1e-7) }
 }
 
@@ -63,7 +49,7 @@ fn town_and_country(weight: F64, in_country: Int = 2, in_town: Int = 40) -> List
 }
 
 test "every estimate is unreliable if a stratum of two clusters outweighs the rest" {
-  sample = sample_of(town_and_country(10.0), each(Method.all))
+  sample = sample_of(town_and_country(10.0), method: each(Method.all))
   mean = sample.mean(score)
   expect mean.low.is_near(103.906, 1e-3) and mean.high.is_near(108.094, 1e-3)
   expect mean.degrees_of_freedom == 40
@@ -74,37 +60,39 @@ test "every estimate is unreliable if a stratum of two clusters outweighs the re
     (sample.ratio(score, _ => 2.0), 53.0),
     (sample.percentile(score, 50.0), 106.0),
   ] {
-    expect found.value == value and verdict_on(found) == "unreliable dominant_strata"
+    expect found.value == value and verdict(found) == "unreliable dominant_strata"
   }
 }
 
 test "it's reliable if that stratum is light enough, or was sampled whole" {
   // The freedoms by weight are 3.19, 3.85 and 39.
   method = each(Method.all)
-  expect verdict_on(sample_of(town_and_country(5.0), method).mean(score))
+  expect verdict(sample_of(town_and_country(5.0), method: method).mean(score))
     == "unreliable dominant_strata"
-  expect verdict_on(sample_of(town_and_country(4.5), method).mean(score)) == "reliable"
-  expect verdict_on(sample_of(town_and_country(10.0), method, [("Country", 2)]).mean(score))
-    == "reliable"
+  expect verdict(sample_of(town_and_country(4.5), method: method).mean(score)) == "reliable"
+  expect verdict(
+    sample_of(town_and_country(10.0), method: method, counts: [("Country", 2)]).mean(score)
+  ) == "reliable"
 }
 
 test "counts can leave all of an error to a stratum of two clusters" {
   (pupils, method) = (town_and_country(2.0), each(Method.all))
-  expect verdict_on(sample_of(pupils, method).mean(score)) == "reliable"
+  expect verdict(sample_of(pupils, method: method).mean(score)) == "reliable"
 
-  mean = sample_of(pupils, method, [("Town", 40), ("Country", 4)]).mean(score)
+  mean = sample_of(pupils, method: method, counts: [("Town", 40), ("Country", 4)]).mean(score)
   expect mean.value.is_near(105.273, 1e-3) and mean.standard_error.is_near(0.160706, 1e-6)
-  expect verdict_on(mean) == "unreliable dominant_strata"
+  expect verdict(mean) == "unreliable dominant_strata"
 
-  census = sample_of(pupils, method, [("Town", 40), ("Country", 2)]).mean(score)
-  expect census.standard_error == 0.0 and verdict_on(census) == "caution tied_values"
+  census = sample_of(pupils, method: method, counts: [("Town", 40), ("Country", 2)]).mean(score)
+  expect census.standard_error == 0.0 and verdict(census) == "caution tied_values"
 }
 
 test "five clusters are enough for such a stratum, and four aren't" {
   (sampled, expected) = each((4, "unreliable dominant_strata"), (5, "reliable"))
   counts: List<(Text, Int)> = [("Town", 40), ("Country", 2 * sampled)]
-  mean = sample_of(town_and_country(2.0, sampled), each(Method.all), counts).mean(score)
-  expect verdict_on(mean) == expected
+  mean =
+    sample_of(town_and_country(2.0, sampled), method: each(Method.all), counts: counts).mean(score)
+  expect verdict(mean) == expected
 }
 
 test "a comparison takes dominant strata from its sides" {
@@ -112,7 +100,7 @@ test "a comparison takes dominant strata from its sides" {
     ([("Town", 40), ("Country", 4)], 0.0321412, "unreliable dominant_strata"),
     ([], 0.168982, "reliable"),
   )
-  sample = sample_of(town_and_country(2.0), each(Method.all), counts)
+  sample = sample_of(town_and_country(2.0), method: each(Method.all), counts: counts)
   gap = sample
     .subgroup(pupil => pupil.number % 2 == 0)
     .compare_means(
@@ -121,29 +109,31 @@ test "a comparison takes dominant strata from its sides" {
       score,
     )
   expect gap.difference.is_near(0.409091, 1e-6) and gap.standard_error.is_near(error, 1e-6)
-  expect verdict(gap.grade, gap.concerns) == expected
+  expect verdict(gap) == expected
 }
 
 test "one side is enough for that" {
-  sample = sample_of(town_and_country(10.0), each(Method.all))
+  sample = sample_of(town_and_country(10.0), method: each(Method.all))
   town = sample.subgroup(pupil => pupil.stratum == "Town")
-  expect verdict_on(town.mean(score)) == "reliable"
+  expect verdict(town.mean(score)) == "reliable"
   for gap in [
     town.compare_means(score, sample, pupil => pupil.score + 1.0),
     sample.compare_means(pupil => pupil.score + 1.0, town, score),
   ] {
-    expect verdict(gap.grade, gap.concerns) == "unreliable dominant_strata"
+    expect verdict(gap) == "unreliable dominant_strata"
   }
 }
 
 test "a small sample only has dominant strata if they take over half of its freedom" {
   method = each(Method.all)
   even = [0, 1, 2].flat_map(h => schools("{h}", 2, 1.0, (school, pupil) => 90 + h + school + pupil))
-  mean = sample_of(even, method).mean(score)
-  expect mean.value == 97.0 and verdict_on(mean) == "caution few_comparisons"
+  mean = sample_of(even, method: method).mean(score)
+  expect mean.value == 97.0 and verdict(mean) == "caution few_comparisons"
 
-  uneven =
-    sample_of(town_and_country(2.0, in_town: 6), method, [("Town", 6), ("Country", 4)]).mean(score)
+  uneven = sample_of(town_and_country(2.0, in_town: 6), method: method, counts: [
+    ("Town", 6),
+    ("Country", 4),
+  ]).mean(score)
   expect uneven.value == 102.0
-  expect verdict_on(uneven) == "unreliable dominant_strata few_comparisons"
+  expect verdict(uneven) == "unreliable dominant_strata few_comparisons"
 }

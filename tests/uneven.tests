@@ -2,30 +2,14 @@
 
 import random
 import survey { Draw, Estimate, Method, Problem, Sample, SingleCluster }
+import ./helpers { Drawn, sample_of, verdict }
 
 data Record { stratum: Int = 0, cluster: Int, weight: F64 = 1.0, y: F64, x: F64 = 1.0 }
 
-fn sample_of(
-  records: [Record],
-  single_cluster: SingleCluster = :refuse,
-  method: Method = :linearization,
-  counts: Map<Text, Int> = Map(),
-) -> Sample<Record> {
-  Sample<Record>.new(
-    records,
-    record => Draw {
-      stratum: "{record.stratum}",
-      cluster: "{record.cluster}",
-      weight: record.weight,
-    },
-    single_cluster,
-    method,
-    counts,
-  )
-}
-
-fn verdict(found: Estimate) -> Text {
-  ([found.grade.name] + found.concerns.map(concern => concern.name)).join(" ")
+Record is Drawn {
+  fn draw(self) -> Draw {
+    Draw { stratum: "{@stratum}", cluster: "{@cluster}", weight: @weight }
+  }
 }
 
 fn concerns_by_weight(found: Estimate) -> Text {
@@ -357,7 +341,7 @@ test "every estimate is graded by its freedom by weight, in any units" (seed: u6
     given.records.map(record => Record { ..record, weight: weight * record.weight }),
     given.single_cluster,
     method,
-    Map.of_pairs(given.multiples.map((at, multiple) => ("{at}", multiple * given.sampled_in(at)))),
+    given.multiples.map((at, multiple) => ("{at}", multiple * given.sampled_in(at))),
   )
 
   // The subgroup may lose a cluster of each stratum, which doesn't leave the other one alone.
@@ -394,7 +378,7 @@ test "a freedom of three and a half rounds up in any units, and a little less do
     }
   }
 
-  sample = sample_of(records, counts: Map.of_pairs(counts))
+  sample = sample_of(records, counts: counts)
   for (nudge, is_dominated) in [(1.0, false), (1.0 + 1e-12, true)] {
     total = sample.total(record => record.y * if record.stratum == 0 { nudge } else { 1.0 })
     expect verdict(total).contains("dominant_strata") == is_dominated
@@ -406,7 +390,7 @@ test "strata are weighed however far below one that was sampled whole they are" 
   (heavy, light) = each((1.0, 1e-100), (1e100, 1e-100), (1e300, 1e-300))
   records = List.filled_by(20, cluster => Record { cluster, weight: heavy, y: 1.0 })
     + List.filled_by(sampled, cluster => Record { stratum: 1, cluster, weight: light, y: 1.0 })
-  total = sample_of(records, counts: Map.of_pairs([("0", 20)])).total(record => record.y)
+  total = sample_of(records, counts: [("0", 20)]).total(record => record.y)
   expect verdict(total).contains("dominant_strata") == is_dominated
 }
 
