@@ -29,13 +29,13 @@ fn villages() -> List<Home> {
   ]
 }
 
-fn matches(found: Estimate, value: F64, variance: F64) -> Bool {
+fn has_value_and_variance(found: Estimate, value: F64, variance: F64) -> Bool {
   found.value.is_near(value, 1e-12) and found.standard_error.is_near(variance.sqrt(), 1e-12)
 }
 
 test "a total's variance is the sum of its strata's" {
   goats = sample_of(villages()).total(row => row.goats)
-  expect matches(goats, 30.0, 2.0 * (1.0 + 1.0) + 1.5 * (4.0 + 0.0 + 4.0))
+  expect has_value_and_variance(goats, 30.0, 2.0 * (1.0 + 1.0) + 1.5 * (4.0 + 0.0 + 4.0))
 }
 
 test "an interval uses t, with the clusters minus the strata as its degrees of freedom" {
@@ -60,13 +60,13 @@ test "a stratum with one cluster adds the variance that the user chose" {
   (choice, added) =
     each((SingleCluster.certainty, 0.0), (:center, 5.0 * 5.0), (:average, 16.0 / 2.0))
   sample = sample_of(villages() + [home("c1", 1.0, 12.0)], choice)
-  expect matches(sample.total(row => row.goats), 42.0, 16.0 + added)
+  expect has_value_and_variance(sample.total(row => row.goats), 42.0, 16.0 + added)
 }
 
 test "a record with no weight keeps its cluster in the design, and needs no value" {
   goats = sample_of(villages() + [home("a3", 0.0, F64.nan())]).total(row => row.goats)
   expect goats.degrees_of_freedom == 4
-  expect matches(goats, 30.0, 1.5 * (4.0 + 16.0 + 36.0) + 12.0)
+  expect has_value_and_variance(goats, 30.0, 1.5 * (4.0 + 16.0 + 36.0) + 12.0)
 }
 
 test "a bad weight is refused by its index" {
@@ -99,7 +99,7 @@ test "clusters that differ only by rounding have no variation" {
 
 test "a mean's variance comes from its residuals' totals" {
   // Those are -4, 4 | -1, 1, 0, and the weights add up to 10.
-  expect matches(
+  expect has_value_and_variance(
     sample_of(villages()).mean(row => row.goats),
     3.0,
     (2.0 * 32.0 + 1.5 * 2.0) / 100.0,
@@ -109,7 +109,7 @@ test "a mean's variance comes from its residuals' totals" {
 test "a ratio is one of totals" {
   // The residuals' totals are -7, 1 | 0.5, 2.5, 3, and there are 20 people.
   goats_each = sample_of(villages()).ratio(row => row.goats, row => row.people)
-  expect matches(goats_each, 1.5, (2.0 * 32.0 + 1.5 * 3.5) / 400.0)
+  expect has_value_and_variance(goats_each, 1.5, (2.0 * 32.0 + 1.5 * 3.5) / 400.0)
 }
 
 test "a ratio needs a denominator" {
@@ -181,22 +181,30 @@ test "a subgroup keeps the clusters where it has no members" {
 
   // The totals are 0, 10 | 0, 4, 0.
   goats = herders.total(row => row.goats)
-  expect matches(goats, 14.0, 100.0 + 16.0)
+  expect has_value_and_variance(goats, 14.0, 100.0 + 16.0)
   expect goats.degrees_of_freedom == 3
 
   // The residuals' totals are 0, 2/3 | 0, -2/3, 0.
-  expect matches(herders.mean(row => row.goats), 14.0 / 3.0, (4.0 / 9.0 + 4.0 / 9.0) / 9.0)
+  expect has_value_and_variance(
+    herders.mean(row => row.goats),
+    14.0 / 3.0,
+    (4.0 / 9.0 + 4.0 / 9.0) / 9.0,
+  )
 }
 
 test "a subgroup keeps the strata where it has no members" {
   goats = sample_of(villages()).subgroup(row => row.region == "a").total(row => row.goats)
-  expect matches(goats, 18.0, 4.0) and goats.degrees_of_freedom == 3
+  expect has_value_and_variance(goats, 18.0, 4.0) and goats.degrees_of_freedom == 3
 }
 
 test "a subgroup can be narrowed, and values outside it aren't read" {
   sample = sample_of(villages() + [home("b1", 1.0, F64.nan())])
   answered = sample.subgroup(row => not row.goats.is_nan())
-  expect matches(answered.subgroup(row => row.region == "b").total(row => row.goats), 12.0, 12.0)
+  expect has_value_and_variance(
+    answered.subgroup(row => row.region == "b").total(row => row.goats),
+    12.0,
+    12.0,
+  )
 }
 
 test "splitting by a key gives the same subgroups as testing for each" {
@@ -211,13 +219,13 @@ test "splitting by a key gives the same subgroups as testing for each" {
 
 test "an empty subgroup has a total but no mean" {
   nobody = sample_of(villages()).subgroup(_ => false)
-  expect matches(nobody.total(row => row.goats), 0.0, 0.0)
+  expect has_value_and_variance(nobody.total(row => row.goats), 0.0, 0.0)
   expect nobody.mean(row => row.goats) fails :no_members
 }
 
 test "a subgroup in one cluster has an error bar for its total, but not for its mean" {
   village = sample_of(villages()).subgroup(row => row.region == "a" and row.village == "1")
-  expect matches(village.total(row => row.goats), 8.0, 64.0)
+  expect has_value_and_variance(village.total(row => row.goats), 8.0, 64.0)
   expect village.mean(row => row.goats) fails :members_in_one_cluster(_)
   expect ((village.mean(row => row.goats).value) catch :members_in_one_cluster(value) { value })
     == 2.0
@@ -232,8 +240,8 @@ test "the jackknife drops each village, and weights up the rest of its region" {
   in_a = [32.0 / 8.0, 28.0 / 12.0].sum(mean => (mean - 3.0).powi(2))
   in_b = [33.0 / 10.5, 30.0 / 10.5, 27.0 / 9.0].sum(mean => (mean - 3.0).powi(2))
   sample = sample_of(villages(), method: :jackknife)
-  expect matches(sample.mean(row => row.goats), 3.0, in_a / 2.0 + in_b * 2.0 / 3.0)
-  expect matches(sample.total(row => row.goats), 30.0, 16.0)
+  expect has_value_and_variance(sample.mean(row => row.goats), 3.0, in_a / 2.0 + in_b * 2.0 / 3.0)
+  expect has_value_and_variance(sample.total(row => row.goats), 30.0, 16.0)
 }
 
 test "the jackknife names a cluster that it can't drop" {
@@ -366,7 +374,7 @@ test "so is one where that's true of what the jackknife leaves" {
 
 test "a few values or weights that are too small for a float don't get the rest refused" {
   homes = villages() + [home("a1", 5e-324, 3.0), home("a2", 0.5, 5e-324, 0.0)]
-  expect matches(sample_of(homes).total(row => row.goats), 30.0, 16.0)
+  expect has_value_and_variance(sample_of(homes).total(row => row.goats), 30.0, 16.0)
   expect sample_of(homes).ratio(row => row.goats, row => row.people).value == 1.5
 }
 
@@ -516,7 +524,7 @@ fn goat_owners(owners: [Int], homes: Int, method: Method, weight: F64 = 1.0) -> 
 test "a total of nine records is unreliable, even if the rest are given as 0" {
   sample = goat_owners([1, 1, 1, 1, 1, 1, 1, 1, 1, 0], 30, each(Method.all))
   total = sample.total(row => row.goats)
-  expect matches(total, 9.0, 1.0) and total.sample_size == 300
+  expect has_value_and_variance(total, 9.0, 1.0) and total.sample_size == 300
   expect total.concerns == [:few_records] and total.grade == :unreliable
   expect summary(total) == summary(sample.subgroup(row => row.goats > 0.0).total(row => row.goats))
 
@@ -536,9 +544,9 @@ test "a total needs 30 values other than 0" {
 test "an error of exactly 15% or 30% gets the better grade, whatever the weights" {
   (method, weight) = (each(Method.all), each(1.0, 10.0))
   at_15 = goat_owners([1, 1, 3, 3, 4, 4, 4, 5, 5], 6, method, weight).mean(row => row.goats)
-  expect matches(at_15, 5.0 / 9.0, 1.0 / 144.0) and at_15.grade == :reliable
+  expect has_value_and_variance(at_15, 5.0 / 9.0, 1.0 / 144.0) and at_15.grade == :reliable
 
   at_30 = goat_owners([0, 0, 1, 1, 1, 2, 2, 4, 4], 6, method, weight).mean(row => row.goats)
-  expect matches(at_30, 5.0 / 18.0, 1.0 / 144.0)
+  expect has_value_and_variance(at_30, 5.0 / 18.0, 1.0 / 144.0)
   expect at_30.concerns == [:large_error, :small_effective_size]
 }

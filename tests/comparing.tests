@@ -2,32 +2,7 @@
 
 import survey { Comparison, Concern, Draw, Method, Problem, Sample, SingleCluster }
 import ./helpers { Drawn, rounds_to, sample_of, verdict }
-
-data Pupil { district: Text = "", school: Int, number: Int, weight: F64 = 1.0 }
-
-fn Pupil.is_girl(self) -> Bool { @number % 2 == 0 }
-
-fn score(pupil: Pupil) -> F64 {
-  F64(
-    90 + pupil.school + 10 * (pupil.number / 2) + if pupil.is_girl() { pupil.school % 4 } else { 0 }
-  )
-}
-
-fn hours(pupil: Pupil) -> F64 { F64(1 + (pupil.number + pupil.school) % 5) }
-
-fn pupils() -> List<Pupil> {
-  List.filled_by(240, i => Pupil { school: i / 12, number: i % 12 })
-}
-
-Pupil is Drawn {
-  fn draw(self) -> Draw {
-    Draw { stratum: @district, cluster: "{@school}", weight: @weight }
-  }
-}
-
-fn girls_and_boys(sample: Sample<Pupil>) -> (Sample<Pupil>, Sample<Pupil>) {
-  (sample.subgroup(pupil => pupil.is_girl()), sample.subgroup(pupil => not pupil.is_girl()))
-}
+import ./schools { Pupil, girls_and_boys, hours, pupils, score }
 
 fn matches(found: Comparison, difference: F64, error: F64) -> Bool {
   rounds_to(found.difference, difference) and rounds_to(found.standard_error, error)

@@ -2,44 +2,24 @@
 // north and 12 in the south, with 12 pupils each.
 
 import survey { Comparison, Draw, Estimate, Method, Problem, Sample, SingleCluster }
-import ./helpers { Drawn, rounds_to, sample_of }
+import ./helpers { rounds_to, sample_of }
+import ./schools { Pupil, girls_and_boys, hours, pupils, score }
 
-data Pupil { district: Text, school: Int, number: Int, weight: F64 = 1.0 }
-
-fn Pupil.is_girl(self) -> Bool { @number % 2 == 0 }
-
-fn score(pupil: Pupil) -> F64 {
-  F64(
-    90 + pupil.school + 10 * (pupil.number / 2) + if pupil.is_girl() { pupil.school % 4 } else { 0 }
-  )
-}
-
-fn hours(pupil: Pupil) -> F64 { F64(1 + (pupil.number + pupil.school) % 5) }
-
-fn pupils() -> List<Pupil> {
-  List.filled_by(240, i => Pupil {
-    district: if i / 12 < 8 { "North" } else { "South" },
-    school: i / 12,
-    number: i % 12,
-  })
+fn north_and_south() -> List<Pupil> {
+  pupils()
+    .map(pupil => Pupil { ..pupil, district: if pupil.school < 8 { "North" } else { "South" } })
 }
 
 // The last school is alone in a third district.
 fn with_isle() -> List<Pupil> {
-  pupils()
+  north_and_south()
     .map(pupil => if pupil.school == 19 { Pupil { ..pupil, district: "Isle" } } else { pupil })
 }
 
 const usual: List<(Text, Int)> = [("North", 16), ("South", 60)]
 
-Pupil is Drawn {
-  fn draw(self) -> Draw {
-    Draw { stratum: @district, cluster: "{@school}", weight: @weight }
-  }
-}
-
 fn with_counts(counts: List<(Text, Int)>, method: Method = :linearization) -> Sample<Pupil> {
-  sample_of(pupils(), :refuse, method, counts)
+  sample_of(north_and_south(), :refuse, method, counts)
 }
 
 test "a count can't be below its stratum's sampled clusters" {
@@ -49,8 +29,8 @@ test "a count can't be below its stratum's sampled clusters" {
 }
 
 test "a cluster with no weight was still sampled" {
-  records =
-    pupils().map(pupil => Pupil { ..pupil, weight: if pupil.school == 0 { 0.0 } else { 1.0 } })
+  records = north_and_south()
+    .map(pupil => Pupil { ..pupil, weight: if pupil.school == 0 { 0.0 } else { 1.0 } })
   expect sample_of(records, counts: [("North", 7), ("South", 60)]) fails :bad_count("North")
 }
 
@@ -72,13 +52,12 @@ test "a sample's other refusals come before a bad count" {
   expect sample_of(List<Pupil>(), counts: counts) fails :no_degrees_of_freedom
 
   negative = Pupil { district: "North", school: 0, number: 12, weight: -1.0 }
-  expect sample_of(pupils() + [negative], counts: counts) fails :bad_weight(240)
+  expect sample_of(north_and_south() + [negative], counts: counts) fails :bad_weight(240)
 }
 
 // Compares the girls' mean score in one sample with the boys' in another.
 fn gap_between(one: Sample<Pupil>, other: Sample<Pupil>) -> Comparison {
-  boys = other.subgroup(pupil => not pupil.is_girl())
-  one.subgroup(pupil => pupil.is_girl()).compare_means(score, boys, score)
+  girls_and_boys(one).0.compare_means(score, girls_and_boys(other).1, score)
 }
 
 test "two samples are only the same if their counts are, in any order" {
@@ -98,29 +77,28 @@ test "two samples are only the same if their counts are, in any order" {
   }
 }
 
-fn matches(found: Estimate, value: F64, error: F64) -> Bool {
-  found.value == value and rounds_to(found.standard_error, error)
-}
-
 test "counts narrow a mean's interval, and raise its effective size" {
   mean = with_counts(usual, each(Method.all)).mean(score)
-  expect matches(mean, 125.25, 0.656328) and mean.degrees_of_freedom == 18
+  expect mean.value == 125.25
+    and rounds_to(mean.standard_error, 0.656328)
+    and mean.degrees_of_freedom == 18
   expect rounds_to(mean.low, 123.871) and rounds_to(mean.high, 126.629)
   expect rounds_to(mean.effective_size, 763.114) and mean.grade == :reliable
 }
 
 test "a stratum without a count adds all of its variance, and one that was sampled whole none" {
-  method = each(Method.all)
-  expect matches(with_counts([], method).mean(score), 125.25, 0.772561)
-  expect matches(with_counts([("North", 16)], method).mean(score), 125.25, 0.720412)
-  expect matches(with_counts([("North", 8), ("South", 60)], method).mean(score), 125.25, 0.594062)
+  (counts, error): (List<(Text, Int)>, F64) =
+    each(([], 0.772561), ([("North", 16)], 0.720412), ([("North", 8), ("South", 60)], 0.594062))
+  mean = with_counts(counts, each(Method.all)).mean(score)
+  expect mean.value == 125.25 and rounds_to(mean.standard_error, error)
 }
 
 test "counts narrow a total and a ratio" {
   (method, error) = each((Method.linearization, 0.487245), (:jackknife, 0.487465))
   sample = with_counts(usual, method)
-  expect matches(sample.total(score), 30_060.0, 157.519)
-  expect matches(sample.ratio(score, hours), 41.75, error)
+  (total, ratio) = (sample.total(score), sample.ratio(score, hours))
+  expect total.value == 30_060.0 and rounds_to(total.standard_error, 157.519)
+  expect ratio.value == 41.75 and rounds_to(ratio.standard_error, error)
 }
 
 test "counts narrow the shares behind a percentile's interval" {
@@ -143,7 +121,9 @@ test "a lone cluster's stratum adds what the user chose, times its own factor" {
   (choice, error) =
     each((SingleCluster.certainty, 0.587722), (:center, 0.736485), (:average, 0.725720))
   mean = sample_of(with_isle(), choice, each(Method.all), usual + [("Isle", 4)]).mean(score)
-  expect matches(mean, 125.25, error) and mean.degrees_of_freedom == 17
+  expect mean.value == 125.25
+    and rounds_to(mean.standard_error, error)
+    and mean.degrees_of_freedom == 17
 }
 
 test "counts can lift a large error, but not a lack of records" {
@@ -154,7 +134,9 @@ test "counts can lift a large error, but not a lack of records" {
   expect plain.mean(pupil => score(pupil) - 120.5).concerns == [:large_error]
 
   firsts = sample.subgroup(pupil => pupil.number == 0).mean(score)
-  expect matches(firsts, 101.0, 0.716267) and firsts.concerns == [:few_records]
+  expect firsts.value == 101.0
+    and rounds_to(firsts.standard_error, 0.716267)
+    and firsts.concerns == [:few_records]
   expect plain.subgroup(pupil => pupil.number == 0).mean(score).concerns == [:few_records]
 }
 
