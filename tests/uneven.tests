@@ -1,16 +1,9 @@
-// Checks that an estimate is graded down when a few of its clusters carry it.
+// Checks the count by weight, which grades an estimate down when a few of its clusters carry it.
 
 import random
 import survey { Draw, Estimate, Method, Problem, Sample, SingleCluster }
-import ./helpers { Drawn, sample_of, verdict }
-
-data Record { stratum: Int = 0, cluster: Int, weight: F64 = 1.0, y: F64, x: F64 = 1.0 }
-
-Record is Drawn {
-  fn draw(self) -> Draw {
-    Draw { stratum: "{@stratum}", cluster: "{@cluster}", weight: @weight }
-  }
-}
+import ./helpers { sample_of, verdict }
+import ./records { Record, any_factor, any_unit }
 
 fn concerns_by_weight(found: Estimate) -> Text {
   names = found.concerns.map(concern => concern.name)
@@ -117,12 +110,6 @@ fn uneven_records(edit rng: random.Rng) -> List<Record> {
 
   records
 }
-
-fn any_factor(edit rng: random.Rng) -> Int {
-  if rng.chance(0.15) { rng.between(2, 12) } else { 1 }
-}
-
-fn any_unit(edit rng: random.Rng) -> F64 { (0.5 + rng.float()).ldexp(rng.between(-450, 450)) }
 
 fn is_alone(record: Record, records: [Record]) -> Bool {
   records.all(other => other.stratum != record.stratum or other.cluster == record.cluster)
@@ -250,158 +237,4 @@ test "there's no count if no size is above 0" {
   records = List.filled_by(40, cluster => Record { cluster, y: 0.0 })
   sample = sample_of(records + [Record { stratum: 1, cluster: 0, y: each(0.0, 5.0) }], :certainty)
   expect verdict(sample.total(record => record.y)) == "unreliable few_records no_variation"
-}
-
-// A survey in whole numbers. A stratum's count is its sampled clusters times its multiple.
-data Survey { records: List<Record>, single_cluster: SingleCluster, multiples: Map<Int, Int> }
-
-// Returns shuffled records in strata of 1 to 13 clusters, of which some outweigh the rest, or have
-// larger values or denominators. Some clusters have no size.
-fn uneven_strata(single_cluster: SingleCluster, edit rng: random.Rng) -> Survey {
-  var records = List<Record>(), multiples = Map<Int, Int>()
-  for stratum in 0..rng.between(2, 9) {
-    if rng.chance(0.4) { multiples[stratum] = [1, 2, 4][rng.below(3)] }
-    (weight, y, x) = (any_factor(edit rng), any_factor(edit rng), any_factor(edit rng))
-    for cluster in 0..if stratum == 0 { rng.between(2, 13) } else { rng.between(1, 4) } {
-      for _ in 0..rng.between(1, 5) {
-        records.push(Record {
-          stratum,
-          cluster,
-          weight: F64(weight * rng.below(4)),
-          y: F64(y * rng.between(-2, 9)),
-          x: F64(x * rng.between(-1, 5)),
-        })
-      }
-    }
-  }
-
-  rng.shuffle(edit records)
-  Survey { records, single_cluster, multiples }
-}
-
-fn Survey.sampled_in(self, stratum: Int) -> Int {
-  Set.of(@records.filter(record => record.stratum == stratum).map(record => record.cluster)).size
-}
-
-// Works out the freedom by weight in whole numbers, so it's exact. The loads are in quarters.
-fn Survey.exact_freedom(self, members: [Record], size_of: fn(Record) -> F64) -> i128? {
-  var loads = List<(i128, Int)>(), lone: i128 = 0
-  for stratum, own in members.group_by(member => member.stratum) {
-    sizes = own.group_by(member => member.cluster).map((_, cluster) => {
-      size = cluster.sum(member => member.weight * size_of(member).abs())
-      size.to_int() else panic("it's a whole number")
-    })
-
-    quarters = if @multiples.get(stratum) is some(multiple) { 4 - 4 / multiple } else { 4 }
-    load = i128(quarters * sizes.sum(size => size * size))
-    if @sampled_in(stratum) > 1 or @single_cluster == :center {
-      loads.push((load, max(sizes.count(size => size > 0) - 1, 1)))
-    } else if @single_cluster == :average {
-      lone += load
-    }
-  }
-
-  loads.push((lone, 1))
-  common = 27_720  // Every freedom from 1 to 12 divides this.
-  sum = loads.sum(((load, _)) => load)
-  squares = loads.sum(((load, freedom)) => load * load * (common / freedom))
-  if sum == 0 { none } else { (2 * common * sum * sum + squares) / (2 * squares) }
-}
-
-fn Survey.check_freedom(
-  self,
-  members: [Record],
-  size_of: fn(Record) -> F64,
-  estimate: fn() -> Estimate fails Problem,
-) {
-  found = estimate() catch problem {
-    // These few are refused whatever they weigh. The model checks when.
-    expect problem is :no_members
-      | :members_in_one_cluster(_)
-      | :zero_denominator
-      | :zero_denominator_without(_, _)
-    return
-  }
-
-  clusters = Set.of(members.map(member => (member.stratum, member.cluster))).size
-  strata = Set.of(members.map(member => member.stratum)).size
-  by_weight = @exact_freedom(members, size_of)
-  if by_weight is some(freedom) and freedom < 4 { expect found.grade != :reliable }
-
-  is_dominated = by_weight is some(freedom) and freedom < 4 and 2 * freedom < clusters - strata
-  expect verdict(found).contains("dominant_strata") == is_dominated
-  if is_dominated { expect found.grade == :unreliable }
-}
-
-test "every estimate is graded by its freedom by weight, in any units" (seed: u64, method: Method) {
-  var rng = random.new(seed)
-  given = uneven_strata(each(SingleCluster.certainty, :center, :average), edit rng)
-  (weight, y, x) = (any_unit(edit rng), any_unit(edit rng), any_unit(edit rng))
-  sample = sample_of(
-    given.records.map(record => Record { ..record, weight: weight * record.weight }),
-    given.single_cluster,
-    method,
-    given.multiples.map((at, multiple) => ("{at}", multiple * given.sampled_in(at))),
-  )
-
-  // The subgroup may lose a cluster of each stratum, which doesn't leave the other one alone.
-  lost = rng.below(4)
-  group = sample.subgroup(record => record.cluster != lost)
-  members = given.records.filter(record => record.cluster != lost and record.weight > 0.0)
-  given.check_freedom(members, _ => 1.0, () => group.mean(record => y * record.y))
-  given.check_freedom(members, _ => 1.0, () => group.percentile(record => y * record.y, 50.0))
-  given.check_freedom(members, record => record.y, () => group.total(record => y * record.y))
-  given.check_freedom(
-    members.filter(member => member.y != 0.0 or member.x != 0.0),
-    record => record.x,
-    () => group.ratio(record => y * record.y, record => x * record.x),
-  )
-}
-
-test "a freedom of three and a half rounds up in any units, and a little less doesn't" (seed: u64) {
-  // Both sets of loads add up to 14, and their squares to 56. The second has a stratum with a
-  // count, which takes its load from 9 to 6. Clusters with a value of 0 give plenty of comparisons.
-  (strata, counts): (List<List<Int>>, List<(Text, Int)>) = each(
-    ([[2, 1], [2, 1], [1, 1], [1, 0], [1, 0]], []),
-    ([[3, 0], [2, 0], [1, 0], [1, 0], [1, 0], [1, 0]], [("0", 6)]),
-  )
-
-  var rng = random.new(seed)
-  var records = List.filled_by(20, cluster => Record { stratum: -1, cluster, y: 0.0 })
-  (weight, y) = (any_unit(edit rng), any_unit(edit rng))
-  for stratum, sizes in strata {
-    for cluster, size in sizes {
-      parts = rng.between(1, 100)
-      for _ in 0..parts {
-        records.push(Record { stratum, cluster, weight: weight * F64(size) / F64(parts), y })
-      }
-    }
-  }
-
-  sample = sample_of(records, counts: counts)
-  for (nudge, is_dominated) in [(1.0, false), (1.0 + 1e-12, true)] {
-    total = sample.total(record => record.y * if record.stratum == 0 { nudge } else { 1.0 })
-    expect verdict(total).contains("dominant_strata") == is_dominated
-  }
-}
-
-test "strata are weighed however far below one that was sampled whole they are" {
-  (sampled, is_dominated) = each((4, true), (5, false))
-  (heavy, light) = each((1.0, 1e-100), (1e100, 1e-100), (1e300, 1e-300))
-  records = List.filled_by(20, cluster => Record { cluster, weight: heavy, y: 1.0 })
-    + List.filled_by(sampled, cluster => Record { stratum: 1, cluster, weight: light, y: 1.0 })
-  total = sample_of(records, counts: [("0", 20)]).total(record => record.y)
-  expect verdict(total).contains("dominant_strata") == is_dominated
-}
-
-test "a cluster adds to its stratum's freedom however small its size is, unless that's 0" {
-  (y, is_dominated) = each((1e-300, false), (0.0, true))
-  records = List.filled_by(20, cluster => if cluster < 4 {
-    Record { cluster, y: 1e300 }
-  } else {
-    Record { cluster, weight: 1e-300, y }
-  })
-
-  total = sample_of(records).total(record => record.y)
-  expect verdict(total).contains("dominant_strata") == is_dominated
 }
