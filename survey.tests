@@ -85,6 +85,22 @@ test "a confidence level has to be a fraction" {
   expect sample_of(villages()).total(row => row.goats, confidence: confidence) fails :bad_confidence
 }
 
+test "a bad value is refused before a bad percent, and that before a bad confidence level" {
+  homes = List.filled_by(240, i => home("a{i / 12}", 1.0, F64(90 + i / 12 + i % 12)))
+  sample = sample_of(homes, method: each(Method.all))
+  expect sample.total(reported_goats, 95.0) fails :bad_value(5)
+  expect sample.mean(reported_goats, 95.0) fails :bad_value(5)
+  expect sample.ratio(reported_goats, row => row.people, 95.0) fails :bad_value(5)
+  expect sample.percentile(reported_goats, 50.0, 95.0) fails :bad_value(5)
+  expect sample.percentile(reported_goats, 0.0, 0.95) fails :bad_value(5)
+  expect sample.percentile(row => row.goats, 0.0, 95.0) fails :bad_percent
+}
+
+// The sixth home of the first village didn't answer.
+fn reported_goats(row: Home) -> F64? {
+  if row.village == "0" and row.goats == 95.0 { none } else { row.goats }
+}
+
 test "very large and very small units work, until the answer doesn't fit" {
   sample = sample_of(villages())
   unit = each(1e-250, 1e250)
@@ -513,12 +529,18 @@ test "a large offset can round an interval to a point too" {
 }
 
 // Takes how many of each village's homes have a goat. The rest have none.
-fn goat_owners(owners: [Int], homes: Int, method: Method, weight: F64 = 1.0) -> Sample<Home> {
+fn goat_owners(
+  owners: [Int],
+  homes: Int,
+  method: Method,
+  weight: F64 = 1.0,
+  counts: List<(Text, Int)> = [],
+) -> Sample<Home> {
   rows = List.filled_by(
     homes * owners.size,
     i => home("a{i / homes}", weight, if i % homes < owners[i / homes] { 1.0 } else { 0.0 }),
   )
-  sample_of(rows, method: method)
+  sample_of(rows, :refuse, method, counts)
 }
 
 test "a total of nine records is unreliable, even if the rest are given as 0" {
@@ -539,6 +561,16 @@ test "a total needs 30 values other than 0" {
 
   enough = goat_owners([3, 3, 3, 3, 3, 3, 3, 3, 2, 4], 30, method).total(row => row.goats)
   expect enough.value == 30.0 and enough.grade == :reliable
+}
+
+test "it needs them even if every village was sampled" {
+  (owners, value, expected) = each(
+    ([3, 3, 3, 3, 3, 3, 3, 3, 3, 2], 29.0, "unreliable few_records"),
+    ([3, 3, 3, 3, 3, 3, 3, 3, 2, 4], 30.0, "caution tied_values"),
+  )
+  total = goat_owners(owners, 12, each(Method.all), counts: [("a", 10)]).total(row => row.goats)
+  expect total.value == value and total.standard_error == 0.0 and total.sample_size == 120
+  expect verdict(total) == expected
 }
 
 test "an error of exactly 15% or 30% gets the better grade, whatever the weights" {

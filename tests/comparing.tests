@@ -317,3 +317,26 @@ test "heights that went through meters don't hide how few pupils grew" {
 
   expect verdict(growth(method, cm => cm + 0.000_001)) == "reliable"
 }
+
+fn can_swim(pupil: Pupil) -> F64 {
+  if pupil.number < 6 + pupil.school % 2 { 1.0 } else { 0.0 }
+}
+
+fn can_sail(pupil: Pupil) -> F64 {
+  if pupil.number == 0 and pupil.school < 9 { 1.0 } else { 0.0 }
+}
+
+test "a side that's nearly all zeros has few records as a total, but not as a mean" {
+  sample = sample_of(pupils()[..120], method: each(Method.all))
+  for (gap, difference) in [
+    (sample.compare_totals(can_swim, sample, can_sail), 56.0),
+    (sample.compare_totals(can_sail, sample, can_swim), -56.0),
+  ] {
+    expect matches(gap, difference, 2.21108) and rounds_to(gap.p_value, 1.12168e-9)
+    expect verdict(gap) == "unreliable few_records"
+  }
+
+  means = sample.compare_means(can_swim, sample, can_sail)
+  expect matches(means, 0.466667, 0.0184257) and rounds_to(means.p_value, 1.12168e-9)
+  expect verdict(means) == "reliable"
+}

@@ -3,7 +3,7 @@
 
 import random
 import survey { Draw, Estimate, Method, Problem, SingleCluster }
-import ./helpers { Drawn, sample_of, verdict }
+import ./helpers { Drawn, rounds_to, sample_of, verdict }
 import ./records { Record, any_factor, any_unit }
 
 data Pupil { stratum: Text, school: Int, number: Int, weight: F64, score: F64 }
@@ -139,6 +139,34 @@ test "a small sample only has dominant strata if they take over half of its free
   ]).mean(score)
   expect uneven.value == 102.0
   expect verdict(uneven) == "unreliable dominant_strata few_comparisons"
+}
+
+fn small_town() -> List<Pupil> {
+  schools("Town", 20, 1.0, (school, pupil) => 90 + school + pupil)
+}
+
+test "lone clusters that borrow their variance share a freedom of 1" {
+  // The freedoms by weight are 2.38 and 4.68.
+  (weight, value, error, expected) = each(
+    (3.0, 105.75, 1.84877, "unreliable dominant_strata small_effective_size"),
+    (2.0, 105.571, 2.11289, "caution small_effective_size"),
+  )
+  lone = [0, 1, 2, 3].flat_map(h => schools("{h}", 1, weight, (_, pupil) => 100 + h + pupil))
+  mean = sample_of(small_town() + lone, :average, each(Method.all)).mean(score)
+  expect rounds_to(mean.value, value) and rounds_to(mean.standard_error, error)
+  expect verdict(mean) == expected
+}
+
+test "an error that counts take to 0 only has tied values if it has no dominant strata" {
+  (counts, error, expected): (List<(Text, Int)>, F64, Text) = each(
+    ([], 1.20261, "caution small_effective_size"),
+    ([("Town", 20)], 0.0, "unreliable dominant_strata"),
+    ([("Town", 20), ("Country", 2)], 0.0, "caution tied_values"),
+  )
+  pupils = small_town() + schools("Country", 2, 1.0, (_, pupil) => 100 + pupil)
+  mean = sample_of(pupils, :refuse, each(Method.all), counts).mean(score)
+  expect rounds_to(mean.value, 105.045) and rounds_to(mean.standard_error, error)
+  expect verdict(mean) == expected
 }
 
 // A survey in whole numbers. A stratum's count is its sampled clusters times its multiple.
