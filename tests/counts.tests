@@ -1,7 +1,7 @@
 // Samples that have counts of their strata's clusters. Most are of one survey, of 8 schools in the
 // north and 12 in the south, with 12 pupils each.
 
-import survey { Comparison, Draw, Estimate, Method, Problem, Sample, SingleCluster }
+import survey { Comparison, Method, Problem, Sample, SingleCluster }
 import ./helpers { rounds_to, sample_of }
 import ./schools { Pupil, girls_and_boys, hours, pupils, score }
 

@@ -1,7 +1,7 @@
 // Checks the count by weight, which grades an estimate down when a few of its clusters carry it.
 
 import random
-import survey { Draw, Estimate, Method, Problem, Sample, SingleCluster }
+import survey { Estimate, Method, Problem, SingleCluster }
 import ./helpers { sample_of, verdict }
 import ./records { Record, any_factor, any_unit }
 
