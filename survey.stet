@@ -7,7 +7,8 @@ import ./src/analysis
 import ./src/comparison { Answer, Kind, Side, are_few, differ }
 import ./src/design { Cluster, Design }
 import ./src/estimate
-import ./src/estimators { Observation, Placement, Plan }
+import ./src/observation { Observation }
+import ./src/plan { Placement, Plan }
 import ./src/problem
 import ./src/reliability
 import ./src/sums { sum_of }

@@ -2,8 +2,10 @@
 // now, so what's proved here holds whatever those do, and needn't be proved again for each one.
 
 import ./estimate { Estimate, Interval, critical_value, discounts_zeros, heeds, report }
-import ./estimators { Observation, Plan }
+import ./estimators
+import ./observation { Observation }
 import ./percentiles
+import ./plan { Plan }
 import ./problem { Problem }
 import ./weighing { weigh }
 

@@ -4,7 +4,9 @@
 import ./analysis { is_about }
 import ./design { Design }
 import ./estimate { Estimate, Interval, critical_value, discounts_zeros, heeds }
-import ./estimators { Effects, Observation, Plan, Statistic }
+import ./estimators { Effects, Statistic }
+import ./observation { Observation }
+import ./plan { Plan }
 import ./problem { Problem }
 import ./reliability { Concern, Contrast, Grade, concerns_about_contrast, grade_for }
 import ./student

@@ -1,7 +1,8 @@
 // What the user gets back.
 
 import ./design { Design }
-import ./estimators { Observation, Statistic }
+import ./estimators { Statistic }
+import ./observation { Observation }
 import ./problem { Problem }
 import ./reliability { Concern, Evidence, Grade, Spread, concerns_about, grade_for }
 import ./student

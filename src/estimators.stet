@@ -1,19 +1,13 @@
 // Turns the members of a sample into a statistic and its standard error.
 
 import ./design { Design }
+import ./observation {
+  Observation, checked_sum, cluster_totals, is_too_small, rounding_in, rounding_of, weighted_sum,
+}
+import ./plan { Plan }
 import ./problem { Problem }
-import ./sums { Sum, is_magnitude, norm, running_sum, sum_of }
-import ./variance { Errors, Method, no_errors }
-
-// One member's answer. `cluster` is its cluster's number in the design. A mean is a ratio whose
-// denominators are all 1.
-pub data Observation { cluster: Int, weight: F64, value: F64, denominator: F64 }
-
-// What a sample shares with all of its subgroups.
-pub data Plan { design: Design, method: Method, total_weight: F64, records: List<Placement> }
-
-// Where one of the user's records is in the design. Even one with a weight of 0 has a place.
-pub data Placement { cluster: Int, weight: F64 }
+import ./sums { is_magnitude, norm, sum_of }
+import ./variance { Errors, no_errors }
 
 pub data Statistic { value: F64, errors: Errors, effective_size: F64?, is_total: Bool = false }
 
@@ -24,11 +18,6 @@ pub data Effects { by_cluster: List<F64>, rounding: F64, rounding_in_rest: F64 }
 
 // A ratio's estimate, and the weighted total that it was divided by.
 type Ratio { value: F64, denominator: F64 }
-
-// Whether the two were made from the same strata, clusters, weights, choices and counts.
-pub fn Plan.is_same(self, other: Plan) -> Bool {
-  @method == other.method and @records == other.records and @design.is_same(other.design)
-}
 
 pub fn total(plan: Plan, observations: [Observation]) -> Statistic fails Problem {
   claim if succeeds {
@@ -109,13 +98,6 @@ pub fn effects_on_ratio(plan: Plan, observations: [Observation], value: F64) -> 
     :linearization => found.linearized_effects(plan.design, observations)
     :jackknife => found.jackknife_effects(plan.design, observations)
   }
-}
-
-fn Observation.residual(self, estimate: F64) -> F64 { @value - estimate * @denominator }
-
-// The larger of a residual's two parts, which is what its rounding error goes by.
-fn Observation.magnitude(self, estimate: F64) -> F64 {
-  max(@value.abs(), (estimate * @denominator).abs())
 }
 
 // Returns how many members a simple random sample would need for the same standard error.
@@ -298,68 +280,3 @@ fn deviations_in(
 
   variance.deviations(design, cluster_totals(design, observations, term))
 }
-
-fn cluster_totals(
-  design: Design,
-  observations: [Observation],
-  term: fn(Observation) -> F64,
-) -> List<F64> {
-  // A cluster that has no members is kept, with a total of 0.
-  claim result.size == design.clusters.size
-  claim every cluster, sum in result {
-    sum == 0.0 or observations.any(one => one.cluster == cluster)
-  }
-
-  // Each total is the sum of just that cluster's members, each times its own weight.
-  claim every cluster, sum in result {
-    identical(sum, running_sum(terms_in(cluster, observations, term)).value())
-  }
-
-  var totals = List.filled(design.clusters.size, Sum.new())
-  for at, one in observations {
-    invariant every cluster, sum in totals {
-      identical(sum, running_sum(terms_in(cluster, observations[..at], term)))
-    }
-
-    totals[one.cluster].add(one.weight * term(one))
-  }
-
-  totals.map(sum => sum.value())
-}
-
-spec fn terms_in(cluster: Int, observations: [Observation], term: fn(Observation) -> F64) -> [F64] {
-  observations.filter(one => one.cluster == cluster).map(one => one.weight * term(one))
-}
-
-fn weighted_sum(observations: [Observation], term: fn(Observation) -> F64) -> F64 {
-  sum_of(observations, one => one.weight * term(one))
-}
-
-// Returns a weighted sum, or fails if it's too large for a float, or if its terms are too small
-// either before or after they're weighted.
-fn checked_sum(observations: [Observation], term: fn(Observation) -> F64) -> F64 fails Problem {
-  claim succeeds or fails :overflow
-
-  sum = weighted_sum(observations, term)
-  weight = sum_of(observations, one => one.weight)
-  if not sum.is_finite() or is_too_small(observations, term, max(weight, F64(observations.size))) {
-    fail :overflow
-  }
-
-  sum
-}
-
-// Whether these terms' weighted magnitudes, over `divisor`, come to so little that a float starts
-// to lose digits. A few tiny terms among larger ones do no harm.
-fn is_too_small(observations: [Observation], term: fn(Observation) -> F64, divisor: F64) -> Bool {
-  weighted_sum(observations, one => term(one).abs()) / divisor < F64.smallest_normal()
-    and observations.any(one => term(one) != 0.0)
-}
-
-// Returns how far rounding could move a weighted sum of these terms. Clusters that differ by no
-// more than that get no error bar, or answers that are all the same would seem to have a tiny one.
-fn rounding_in(observations: [Observation], term: fn(Observation) -> F64) -> F64 {
-  weighted_sum(observations, one => rounding_of(term(one)))
-}
-
-fn rounding_of(number: F64) -> F64 { 4.0 * F64.epsilon() * number.abs() }

@@ -3,7 +3,9 @@
 // population below it is a mean, so that gets an interval, whose ends are then read back as values.
 
 import ./estimate { Interval }
-import ./estimators { Observation, Plan, Statistic }
+import ./estimators { Statistic }
+import ./observation { Observation }
+import ./plan { Plan }
 import ./problem { Problem }
 import ./reliability { Spread }
 import ./student { is_unsigned }

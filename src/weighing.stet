@@ -2,7 +2,7 @@
 // weigh more than others.
 
 import ./design { Design }
-import ./estimators { Observation }
+import ./observation { Observation }
 import ./sums { Sum, sum_of }
 
 pub data ByWeight {
