@@ -67,7 +67,7 @@ pub fn Sample.new(
   claim if succeeds {
     result.plan.method == method
       and result.plan.design.single_cluster == single_cluster
-      and identical(result.plan.design.counts, counts)
+      and result.plan.design.has_just(counts)
       and result.plan.design.allows_all(counts)
   }
 
@@ -358,7 +358,7 @@ fn enroll(
   claim if succeeds {
     result.0.method == method
       and result.0.design.single_cluster == single_cluster
-      and identical(result.0.design.counts, counts)
+      and result.0.design.has_just(counts)
   }
 
   // Even a record with no weight puts its cluster in the design.

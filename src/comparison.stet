@@ -227,7 +227,7 @@ fn errors_of_difference(design: Design, first: Effects, second: Effects) -> Erro
     cluster => first.by_cluster[cluster] - second.by_cluster[cluster],
   )
   if norm(gaps) <= first.rounding + second.rounding { return no_errors }
-  variance.errors(design, gaps, first.rounding_in_rest + second.rounding_in_rest)
+  variance.errors(design, gaps, first.rounding_in_contributing + second.rounding_in_contributing)
 }
 
 // Returns the cluster of each record that tells the sides apart. One with no weight is in neither

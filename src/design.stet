@@ -25,12 +25,8 @@ pub type Design {
   // The number of each cluster's stratum, which is much faster to go by than its label.
   pub readonly stratum_numbers: List<Int>,
   pub readonly single_cluster: SingleCluster,
-  // How many clusters the population has, in each stratum that the user gave a count for.
-  pub readonly counts: Map<Text, Int> = Map(),
-  // The share of each stratum's clusters that weren't sampled. It's empty without any counts.
-  unsampled_shares: List<F64> = [],
-  // What each cluster's deviation is multiplied by, to allow for those. It's empty without any.
-  pub readonly corrections: List<F64> = [],
+  // This is none if the user gave no count.
+  pub readonly counts: Counts? = none,
 }
   claim @clusters.size > @strata.size
   // A cluster is only ever compared with the others of its own stratum.
@@ -38,7 +34,23 @@ pub type Design {
   claim @stratum_numbers.size == @clusters.size and every cluster, number in @stratum_numbers {
     @strata.position(@clusters.key_at(cluster).stratum) == number
   }
-  claim @corrections.is_empty() == @counts.is_empty()
+  claim if @counts is some(counts) {
+    not counts.given.is_empty() and counts.corrections.size == @clusters.size
+  }
+
+pub type Counts {
+  // How many clusters the population has, in each stratum that the user gave a count for.
+  given: Map<Text, Int>,
+  // What that means for each cluster, by its number.
+  corrections: List<Correction>,
+}
+
+type Correction {
+  // The share of its stratum's clusters that weren't sampled, or 1 if that has no count.
+  unsampled_share: F64,
+  // What its deviation is multiplied by.
+  factor: F64,
+}
 
 // `sampled` has the cluster of each record, in any order.
 pub fn Design.new(sampled: [Cluster], single_cluster: SingleCluster) -> Design fails Problem {
@@ -99,12 +111,7 @@ pub fn Design.with_counts(take self, counts: Map<Text, Int>) -> Design fails Pro
   }
 
   claim if succeeds {
-    identical(result, Design {
-      ..self,
-      counts,
-      unsampled_shares: result.unsampled_shares,
-      corrections: result.corrections,
-    })
+    identical(result, Design { ..self, counts: result.counts }) and result.has_just(counts)
   }
 
   for stratum, count in counts {
@@ -113,13 +120,13 @@ pub fn Design.with_counts(take self, counts: Map<Text, Int>) -> Design fails Pro
     }
   }
 
-  if counts.is_empty() {
-    return Design { ..self, counts, unsampled_shares: [], corrections: [] }
-  }
+  if counts.is_empty() { return Design { ..self, counts: none } }
+  corrections = @corrections_for(counts)
+  Design { ..self, counts: Counts { given: counts, corrections } }
+}
 
-  shares = @strata.map((stratum, sampled) => unsampled_share(sampled.size, counts.get(stratum)))
-  corrections = @corrections_for(shares)
-  Design { ..self, counts, unsampled_shares: shares, corrections }
+pub spec fn Design.has_just(self, counts: Map<Text, Int>) -> Bool {
+  if @counts is some(kept) { identical(kept.given, counts) } else { counts.is_empty() }
 }
 
 spec fn Design.allows(self, stratum: Text, count: Int) -> Bool {
@@ -140,11 +147,15 @@ pub spec fn Design.refuses_first(self, counts: Map<Text, Int>, stratum: Text) ->
 // A stratum's part of a variance is multiplied by the share of its clusters that weren't sampled.
 // Under `average`, each lone cluster's stratum borrows an equal slice of every measured one's part,
 // and multiplies that by its own share.
-fn Design.corrections_for(self, shares: [F64]) -> List<F64> {
+fn Design.corrections_for(self, counts: Map<Text, Int>) -> List<Correction> {
+  shares = @strata.map((stratum, sampled) => unsampled_share(sampled.size, counts.get(stratum)))
   lone =
     List.filled_by(shares.size, stratum => stratum).filter(stratum => @borrows_variance(stratum))
   borrowed = sum_of(lone, stratum => shares[stratum]) / F64(@strata.size - lone.size)
-  @stratum_numbers.map(stratum => (shares[stratum] + borrowed).sqrt())
+  @stratum_numbers.map(stratum => Correction {
+    unsampled_share: shares[stratum],
+    factor: (shares[stratum] + borrowed).sqrt(),
+  })
 }
 
 // Subtracting whole numbers first keeps every digit, even if nearly all were sampled.
@@ -163,11 +174,11 @@ pub fn Design.degrees_of_freedom(self) -> Int {
 pub fn Design.is_same(self, other: Design) -> Bool {
   claim result
     == (@single_cluster == other.single_cluster
-      and @counts == other.counts
+      and @counts?.given == other.counts?.given
       and @clusters.keys() == other.clusters.keys())
 
   if @single_cluster != other.single_cluster
-      or @counts != other.counts
+      or not @has_same_counts(other)
       or @clusters.size != other.clusters.size {
     return false
   }
@@ -177,6 +188,14 @@ pub fn Design.is_same(self, other: Design) -> Bool {
   }
 
   true
+}
+
+fn Design.has_same_counts(self, other: Design) -> Bool {
+  if @counts is some(own) {
+    return other.counts is some(theirs) and own.given == theirs.given
+  }
+
+  other.counts is none
 }
 
 // Whether the user said that this cluster was sure to be chosen.
@@ -189,17 +208,21 @@ pub fn Design.borrows_variance(self, stratum: Int) -> Bool {
   @single_cluster == :average and @sampled_in(stratum) == 1
 }
 
-// Returns the share of this stratum's clusters that weren't sampled, or 1 if it has no count.
-pub fn Design.unsampled_share_of(self, stratum: Int) -> F64 {
-  if @counts.is_empty() { 1.0 } else { @unsampled_shares[stratum] }
+// Returns the share of the clusters in this one's stratum that weren't sampled, or 1 if it has no
+// count.
+pub fn Design.unsampled_share_at(self, cluster: Int) -> F64 {
+  if @counts is some(counts) { counts.corrections[cluster].unsampled_share } else { 1.0 }
 }
 
 fn Design.sampled_in(self, stratum: Int) -> Size { @strata.value_at(stratum).size }
 
-// Whether the counts leave nothing of this cluster's part of a variance.
-pub fn Design.is_counted_out(self, cluster: Int) -> Bool {
-  not @corrections.is_empty() and @corrections[cluster] == 0.0
+pub fn Counts.corrected(self, cluster: Int, deviation: F64) -> F64 {
+  @corrections[cluster].factor * deviation
 }
+
+// A cluster contributes to a corrected error unless its stratum was sampled whole. Even then it
+// does, if a stratum that wasn't borrows its variance.
+pub fn Counts.is_contributing(self, cluster: Int) -> Bool { @corrections[cluster].factor != 0.0 }
 
 fn numbers_by_stratum(clusters: [Cluster]) -> Map<Text, List<Int>> {
   claim are_grouped(clusters, clusters.size, result)

@@ -12,9 +12,9 @@ import ./variance { Errors, no_errors }
 pub data Statistic { value: F64, errors: Errors, effective_size: F64?, is_total: Bool = false }
 
 // Each cluster's effect on an estimate, scaled so that its square is the cluster's part of the
-// variance. `rounding` is how far rounding could move them all, as a norm, and `rounding_in_rest`
-// is that for the clusters that aren't counted out.
-pub data Effects { by_cluster: List<F64>, rounding: F64, rounding_in_rest: F64 }
+// variance. `rounding` is how far rounding could move them all, as a norm, and
+// `rounding_in_contributing` is that for the clusters that contribute to a corrected error.
+pub data Effects { by_cluster: List<F64>, rounding: F64, rounding_in_contributing: F64 }
 
 // A ratio's estimate, and the weighted total that it was divided by.
 type Ratio { value: F64, denominator: F64 }
@@ -88,7 +88,7 @@ pub fn ratio(plan: Plan, observations: [Observation]) -> Statistic fails Problem
 pub fn effects_on_total(design: Design, observations: [Observation]) -> Effects {
   by_cluster = deviations_in(design, observations, one => one.value)
   rounding = rounding_in(observations, one => one.value)
-  Effects { by_cluster, rounding, rounding_in_rest: rounding }
+  Effects { by_cluster, rounding, rounding_in_contributing: rounding }
 }
 
 // `value` is what `ratio` gave for these observations, so no denominator here is 0.
@@ -178,16 +178,16 @@ fn Ratio.jackknife_errors(self, design: Design, observations: [Observation]) -> 
   }
 
   errors = variance.errors(design, variance.jackknife_deviations(design, changes), rounding: 0.0)
-  is_rest_flat = not design.counts.is_empty()
+  are_contributing_flat = design.counts is some(counts)
     and linearized.corrected == 0.0
     and @are_rounding(
       design,
       observations,
       changes,
       denominators,
-      cluster => not design.is_counted_out(cluster),
+      cluster => counts.is_contributing(cluster),
     )
-  if is_rest_flat { Errors { ..errors, corrected: 0.0 } } else { errors }
+  if are_contributing_flat { Errors { ..errors, corrected: 0.0 } } else { errors }
 }
 
 // Whether rounding could account for each of the chosen clusters' changes. That isn't enough to
@@ -220,7 +220,7 @@ fn Ratio.linearized_effects(self, design: Design, observations: [Observation]) -
   in_residuals = @rounding_in_deviations(design, observations) / @denominator.abs()
   in_scale = rounding_in(observations, one => one.denominator) / @denominator.abs()
   rounding = in_residuals + in_scale * norm(by_cluster)
-  Effects { by_cluster, rounding, rounding_in_rest: rounding }
+  Effects { by_cluster, rounding, rounding_in_contributing: rounding }
 }
 
 // These are the changes of `jackknife_errors`, but its test for rounding won't do for a comparison,
@@ -248,16 +248,16 @@ fn Ratio.jackknife_effects(self, design: Design, observations: [Observation]) ->
 
   in_deviations = variance.jackknife_deviations(design, in_changes)
   in_all = norm(in_deviations)
-  in_rest = if design.counts.is_empty() {
-    in_all
+  in_contributing = if design.counts is some(counts) {
+    variance.norm_of_contributing(counts, in_deviations)
   } else {
-    variance.norm_of_rest(design, in_deviations)
+    in_all
   }
 
   Effects {
     by_cluster: variance.jackknife_deviations(design, changes),
     rounding: in_whole + in_all,
-    rounding_in_rest: in_whole + in_rest,
+    rounding_in_contributing: in_whole + in_contributing,
   }
 }
 

@@ -1,7 +1,7 @@
 // Measures the variation between the clusters of each stratum. Every list here has one item for
 // each cluster of the design, by its number.
 
-import ./design { Design }
+import ./design { Counts, Design }
 import ./sums { Sum, is_magnitude, norm, sum_of }
 
 // How a standard error is worked out. For a total, the two give the same answer.
@@ -17,7 +17,7 @@ pub data Errors { corrected: F64, uncorrected: F64 }
 // Counts never make an error larger, and without them it's left as it is.
 pub spec fn Errors.suit(self, design: Design) -> Bool {
   not (@corrected > @uncorrected)
-    and (identical(@corrected, @uncorrected) or not design.counts.is_empty())
+    and (identical(@corrected, @uncorrected) or design.counts is not none)
 }
 
 pub const no_errors = Errors { corrected: 0.0, uncorrected: 0.0 }
@@ -94,27 +94,30 @@ pub fn jackknife_deviations(design: Design, changes: [F64]) -> List<F64> {
 
 // Combines the clusters' deviations into a standard error. The caller has found that they're more
 // than rounding, but that may only be so in a stratum that was sampled whole. So the corrected
-// error is 0 unless the rest are more than `rounding`.
+// error is 0 unless the contributing clusters' deviations are more than `rounding`.
 pub fn errors(design: Design, by_cluster: [F64], rounding: F64) -> Errors {
   proved require by_cluster.size == design.clusters.size
 
   claim is_magnitude(result.corrected) and result.suit(design)
 
   uncorrected = uncorrected_error(design, by_cluster)
-  if design.corrections.is_empty() { return Errors { corrected: uncorrected, uncorrected } }
-  if norm_of_rest(design, by_cluster) <= rounding { return Errors { corrected: 0.0, uncorrected } }
-  corrected = norm(List.filled_by(by_cluster.size, at => design.corrections[at] * by_cluster[at]))
+  counts = design.counts else return Errors { corrected: uncorrected, uncorrected }
+  if norm_of_contributing(counts, by_cluster) <= rounding {
+    return Errors { corrected: 0.0, uncorrected }
+  }
+
+  corrected = norm(List.filled_by(by_cluster.size, at => counts.corrected(at, by_cluster[at])))
 
   // Only rounding could make it larger, but that would be enough to lower a grade.
   Errors { corrected: min(corrected, uncorrected), uncorrected }
 }
 
-// Returns the norm of the deviations that the counts leave something of.
-pub fn norm_of_rest(design: Design, by_cluster: [F64]) -> F64 {
-  norm(List.filled_by(by_cluster.size, at => if design.is_counted_out(at) {
-    0.0
-  } else {
+// Returns the norm of the deviations that contribute to a corrected error.
+pub fn norm_of_contributing(counts: Counts, by_cluster: [F64]) -> F64 {
+  norm(List.filled_by(by_cluster.size, at => if counts.is_contributing(at) {
     by_cluster[at]
+  } else {
+    0.0
   }))
 }
 

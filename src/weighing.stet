@@ -53,8 +53,8 @@ fn count_by_weight(sizes: [Part]) -> Int? {
 
 // This is Satterthwaite's formula, with loads in place of the strata's variances.
 fn freedom_by_weight(design: Design, take sizes: List<Part>) -> Int? {
-  // A stratum that was sampled whole has no load. It may dwarf the rest, so it can't set the unit.
-  sizes.retain(size => design.unsampled_share_of(design.stratum_numbers[size.cluster]) > 0.0)
+  // A stratum that was sampled whole has no load. It may dwarf others, so it can't set the unit.
+  sizes.retain(size => design.unsampled_share_at(size.cluster) > 0.0)
   unit = try unit_for(sizes)
 
   sizes.sort_by_int(size => design.stratum_numbers[size.cluster])
@@ -62,7 +62,7 @@ fn freedom_by_weight(design: Design, take sizes: List<Part>) -> Int? {
   for clusters in sizes.chunks_by(size => design.stratum_numbers[size.cluster]) {
     stratum = design.stratum_numbers[clusters[0].cluster]
     squares = sum_of(clusters, size => size.in_unit(unit).powi(2))
-    amount = design.unsampled_share_of(stratum) * squares
+    amount = design.unsampled_share_at(clusters[0].cluster) * squares
     if design.borrows_variance(stratum) {
       borrowed.add(amount)
     } else {
