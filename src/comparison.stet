@@ -2,16 +2,15 @@
 // comes from each cluster's effects on both, and not from the two errors.
 
 import ./analysis { is_about }
-import ./design { Design }
+import ./effects { Effects }
 import ./estimate { Estimate, Interval, critical_value, discounts_zeros, heeds }
-import ./estimators { Effects, Statistic }
+import ./estimators { Statistic }
+import ./linearization
 import ./observation { Observation }
 import ./plan { Plan }
 import ./problem { Problem }
 import ./reliability { Concern, Contrast, Grade, concerns_about_contrast, grade_for }
 import ./student
-import ./sums { norm }
-import ./variance { Errors, no_errors }
 import ./weighing { weigh }
 
 pub type Comparison {
@@ -96,7 +95,7 @@ pub fn Side.new(
   }
 
   effects = match kind {
-    :total => estimators.effects_on_total(plan.design, observations)
+    :total => linearization.effects_on_total(plan.design, observations)
     :mean | :ratio => estimators.effects_on_ratio(plan, observations, alone.value)
   }
 
@@ -148,7 +147,7 @@ pub fn between(plan: Plan, first: Side, second: Side, confidence: F64) -> Compar
   claim if 0.0 < confidence < 1.0 { succeeds or fails :overflow }
 
   difference = first.estimate.value - second.estimate.value
-  errors = errors_of_difference(plan.design, first.effects, second.effects)
+  errors = first.effects.minus(second.effects, plan.design).errors(plan.design)
   standard_error = errors.corrected
   statistic = Statistic { value: difference, errors, effective_size: none }
   Interval { low, high, spread, .. } =
@@ -219,15 +218,6 @@ pub spec fn are_few(plan: Plan, rows: [Int]) -> Bool {
 // A side that was sampled whole has no error of its own, and that takes nothing from a comparison.
 fn passed_on(side: Estimate) -> List<Concern> {
   side.concerns.filter(concern => not (concern == :tied_values and side.is_tied_by_counts))
-}
-
-fn errors_of_difference(design: Design, first: Effects, second: Effects) -> Errors {
-  gaps = List.filled_by(
-    design.clusters.size,
-    cluster => first.by_cluster[cluster] - second.by_cluster[cluster],
-  )
-  if norm(gaps) <= first.rounding + second.rounding { return no_errors }
-  variance.errors(design, gaps, first.rounding_in_contributing + second.rounding_in_contributing)
 }
 
 // Returns the cluster of each record that tells the sides apart. One with no weight is in neither

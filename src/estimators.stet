@@ -1,6 +1,8 @@
 // Turns the members of a sample into a statistic and its standard error.
 
 import ./design { Design }
+import ./effects { Effects }
+import ./linearization { Ratio }
 import ./observation {
   Observation, checked_sum, cluster_totals, is_too_small, rounding_in, rounding_of, weighted_sum,
 }
@@ -11,14 +13,6 @@ import ./variance { Errors, no_errors }
 
 pub data Statistic { value: F64, errors: Errors, effective_size: F64?, is_total: Bool = false }
 
-// Each cluster's effect on an estimate, scaled so that its square is the cluster's part of the
-// variance. `rounding` is how far rounding could move them all, as a norm, and
-// `rounding_in_contributing` is that for the clusters that contribute to a corrected error.
-pub data Effects { by_cluster: List<F64>, rounding: F64, rounding_in_contributing: F64 }
-
-// A ratio's estimate, and the weighted total that it was divided by.
-type Ratio { value: F64, denominator: F64 }
-
 pub fn total(plan: Plan, observations: [Observation]) -> Statistic fails Problem {
   claim if succeeds {
     is_magnitude(result.errors.corrected) and result.errors.suit(plan.design)
@@ -27,10 +21,7 @@ pub fn total(plan: Plan, observations: [Observation]) -> Statistic fails Problem
   claim succeeds or fails :overflow
 
   value = checked_sum(observations, one => one.value)
-  deviations = deviations_in(plan.design, observations, one => one.value)
-  rounding = rounding_in(observations, one => one.value)
-  is_flat = norm(deviations) <= rounding
-  errors = if is_flat { no_errors } else { variance.errors(plan.design, deviations, rounding) }
+  errors = linearization.effects_on_total(plan.design, observations).errors(plan.design)
   Statistic {
     value,
     errors,
@@ -67,8 +58,8 @@ pub fn ratio(plan: Plan, observations: [Observation]) -> Statistic fails Problem
 
   found = Ratio { value, denominator }
   errors = match plan.method {
-    :linearization => found.linearized_errors(plan.design, observations)
-    :jackknife => found.jackknife_errors(plan.design, observations)
+    :linearization => linearization.errors_of_ratio(plan.design, observations, found)
+    :jackknife => jackknife_errors(plan.design, observations, found)
   }
 
   Statistic {
@@ -84,19 +75,12 @@ pub fn ratio(plan: Plan, observations: [Observation]) -> Statistic fails Problem
   }
 }
 
-// A total's effects are the same by either method.
-pub fn effects_on_total(design: Design, observations: [Observation]) -> Effects {
-  by_cluster = deviations_in(design, observations, one => one.value)
-  rounding = rounding_in(observations, one => one.value)
-  Effects { by_cluster, rounding, rounding_in_contributing: rounding }
-}
-
 // `value` is what `ratio` gave for these observations, so no denominator here is 0.
 pub fn effects_on_ratio(plan: Plan, observations: [Observation], value: F64) -> Effects {
   found = Ratio { value, denominator: weighted_sum(observations, one => one.denominator) }
   match plan.method {
-    :linearization => found.linearized_effects(plan.design, observations)
-    :jackknife => found.jackknife_effects(plan.design, observations)
+    :linearization => linearization.effects_on_ratio(plan.design, observations, found)
+    :jackknife => jackknife_effects(plan.design, observations, found)
   }
 }
 
@@ -124,30 +108,10 @@ fn effective_size(
   count * (simple_error / divisor / standard_error).powi(2)
 }
 
-// To first order, a ratio's error is the total of its residuals over the total of its denominators.
-fn Ratio.linearized_errors(self, design: Design, observations: [Observation]) -> Errors {
-  claim is_magnitude(result.corrected) and result.suit(design)
-
-  deviations = deviations_in(design, observations, one => one.residual(@value))
-  rounding = @rounding_in_deviations(design, observations)
-  if norm(deviations) <= rounding { return no_errors }
-  by_cluster = deviations.map(deviation => deviation / @denominator)
-  variance.errors(design, by_cluster, rounding / @denominator.abs())
-}
-
-// Returns how far rounding could move the residuals' deviations. The ratio is rounded too, and that
-// reaches each cluster by its share of the denominator, which takes both signs to exceed 1.
-fn Ratio.rounding_in_deviations(self, design: Design, observations: [Observation]) -> F64 {
-  rounding = rounding_in(observations, one => one.magnitude(@value))
-  if observations.all(one => one.denominator >= 0.0) { return rounding }
-  spread = norm(deviations_in(design, observations, one => one.denominator))
-  rounding * max(spread / @denominator.abs(), 1.0)
-}
-
 // Dropping a cluster moves a ratio by exactly the residuals that remain, over the denominator that
 // remains. So the records needn't be weighted and summed again for each cluster. Rounding is judged
 // by what remains too, since the cluster that's dropped may dwarf it.
-fn Ratio.jackknife_errors(self, design: Design, observations: [Observation]) -> Errors
+fn jackknife_errors(design: Design, observations: [Observation], found: Ratio) -> Errors
     fails Problem {
   claim if succeeds { is_magnitude(result.corrected) and result.suit(design) }
 
@@ -163,45 +127,48 @@ fn Ratio.jackknife_errors(self, design: Design, observations: [Observation]) -> 
 
   // What remains can be too small for a float, even though the whole sample wasn't.
   least = F64(observations.size) * F64.smallest_normal()
-  unit = if @value == 0.0 { 1.0 } else { min(@value.abs(), 1.0) }
+  unit = if found.value == 0.0 { 1.0 } else { min(found.value.abs(), 1.0) }
   if denominators.any(denominator => unit * denominator.abs() < least) { fail :overflow }
 
   // The residuals would add up to 0, if the ratio hadn't been rounded.
-  offset = weighted_sum(observations, one => one.residual(@value)) / @denominator
-  residuals = sums_without_each(design, observations, one => one.residual(@value))
+  offset = weighted_sum(observations, one => one.residual(found.value)) / found.denominator
+  residuals = sums_without_each(design, observations, one => one.residual(found.value))
   changes =
     List.filled_by(residuals.size, cluster => residuals[cluster] / denominators[cluster] - offset)
-  linearized = @linearized_errors(design, observations)
+  linearized = linearization.errors_of_ratio(design, observations, found)
   if linearized.uncorrected == 0.0
-      and @are_rounding(design, observations, changes, denominators, _ => true) {
+      and are_rounding(design, observations, found, changes, denominators, _ => true) {
     return no_errors
   }
 
-  errors = variance.errors(design, variance.jackknife_deviations(design, changes), rounding: 0.0)
+  by_cluster = variance.jackknife_deviations(design, changes)
   are_contributing_flat = design.counts is some(counts)
-    and linearized.corrected == 0.0
-    and @are_rounding(
-      design,
-      observations,
-      changes,
-      denominators,
-      cluster => counts.is_contributing(cluster),
-    )
-  if are_contributing_flat { Errors { ..errors, corrected: 0.0 } } else { errors }
+    and (variance.norm_of_contributing(counts, by_cluster) == 0.0
+      or (linearized.corrected == 0.0
+        and are_rounding(
+          design,
+          observations,
+          found,
+          changes,
+          denominators,
+          cluster => counts.is_contributing(cluster),
+        )))
+  variance.errors(design, by_cluster, are_contributing_flat)
 }
 
 // Whether rounding could account for each of the chosen clusters' changes. That isn't enough to
 // show that there's no variation, since among many clusters every real change is small too.
-fn Ratio.are_rounding(
-  self,
+fn are_rounding(
   design: Design,
   observations: [Observation],
+  found: Ratio,
   changes: [F64],
   denominators: [F64],
   is_chosen: fn(Int) -> Bool,
 ) -> Bool {
-  in_whole = rounding_in(observations, one => one.magnitude(@value)) / @denominator.abs()
-  roundings = sums_without_each(design, observations, one => rounding_of(one.magnitude(@value)))
+  in_whole = rounding_in(observations, one => one.magnitude(found.value)) / found.denominator.abs()
+  roundings =
+    sums_without_each(design, observations, one => rounding_of(one.magnitude(found.value)))
   for cluster, rounding in roundings {
     if is_chosen(cluster)
         and not (changes[cluster].abs() <= in_whole + rounding / denominators[cluster].abs()) {
@@ -212,37 +179,27 @@ fn Ratio.are_rounding(
   true
 }
 
-// Rounding the denominator scales every effect alike. That can't give one estimate an error bar,
-// but it can keep two estimates' effects from canceling, so it's allowed for here.
-fn Ratio.linearized_effects(self, design: Design, observations: [Observation]) -> Effects {
-  deviations = deviations_in(design, observations, one => one.residual(@value))
-  by_cluster = deviations.map(deviation => deviation / @denominator)
-  in_residuals = @rounding_in_deviations(design, observations) / @denominator.abs()
-  in_scale = rounding_in(observations, one => one.denominator) / @denominator.abs()
-  rounding = in_residuals + in_scale * norm(by_cluster)
-  Effects { by_cluster, rounding, rounding_in_contributing: rounding }
-}
-
 // These are the changes of `jackknife_errors`, but its test for rounding won't do for a comparison,
 // since two estimates' changes can cancel where their linearized effects don't.
-fn Ratio.jackknife_effects(self, design: Design, observations: [Observation]) -> Effects {
-  totals = cluster_totals(design, observations, one => one.residual(@value))
+fn jackknife_effects(design: Design, observations: [Observation], found: Ratio) -> Effects {
+  totals = cluster_totals(design, observations, one => one.residual(found.value))
   residuals = variance.totals_without_each(design, totals)
   denominators = sums_without_each(design, observations, one => one.denominator)
 
   // This adds up the same rounded totals, or every change would share an error, and those add up.
-  offset = sum_of(totals, total => total) / @denominator
+  offset = sum_of(totals, total => total) / found.denominator
   changes =
     List.filled_by(residuals.size, cluster => residuals[cluster] / denominators[cluster] - offset)
 
   // The rounding in what remains is in the whole sample's estimate too. So it only reaches a change
   // as far as the two denominators differ.
-  in_whole = rounding_in(observations, one => one.magnitude(@value)) / @denominator.abs()
-  in_residuals = sums_without_each(design, observations, one => rounding_of(one.magnitude(@value)))
+  in_whole = rounding_in(observations, one => one.magnitude(found.value)) / found.denominator.abs()
+  in_residuals =
+    sums_without_each(design, observations, one => rounding_of(one.magnitude(found.value)))
   in_denominators = sums_without_each(design, observations, one => rounding_of(one.denominator))
   in_changes = List.filled_by(changes.size, cluster => {
     remaining = denominators[cluster]
-    (in_residuals[cluster] / remaining * (1.0 - remaining / @denominator)).abs()
+    (in_residuals[cluster] / remaining * (1.0 - remaining / found.denominator)).abs()
       + (in_denominators[cluster] / remaining * changes[cluster]).abs()
   })
 
@@ -269,14 +226,4 @@ fn sums_without_each(
   claim result.size == design.clusters.size
 
   variance.totals_without_each(design, cluster_totals(design, observations, term))
-}
-
-fn deviations_in(
-  design: Design,
-  observations: [Observation],
-  term: fn(Observation) -> F64,
-) -> List<F64> {
-  claim result.size == design.clusters.size
-
-  variance.deviations(design, cluster_totals(design, observations, term))
 }

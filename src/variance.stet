@@ -92,20 +92,16 @@ pub fn jackknife_deviations(design: Design, changes: [F64]) -> List<F64> {
   scaled
 }
 
-// Combines the clusters' deviations into a standard error. The caller has found that they're more
-// than rounding, but that may only be so in a stratum that was sampled whole. So the corrected
-// error is 0 unless the contributing clusters' deviations are more than `rounding`.
-pub fn errors(design: Design, by_cluster: [F64], rounding: F64) -> Errors {
+// Combines the clusters' deviations into a standard error. The corrected one is 0 if the caller
+// found that the contributing clusters only differ by rounding.
+pub fn errors(design: Design, by_cluster: [F64], are_contributing_flat: Bool) -> Errors {
   proved require by_cluster.size == design.clusters.size
 
   claim is_magnitude(result.corrected) and result.suit(design)
 
   uncorrected = uncorrected_error(design, by_cluster)
   counts = design.counts else return Errors { corrected: uncorrected, uncorrected }
-  if norm_of_contributing(counts, by_cluster) <= rounding {
-    return Errors { corrected: 0.0, uncorrected }
-  }
-
+  if are_contributing_flat { return Errors { corrected: 0.0, uncorrected } }
   corrected = norm(List.filled_by(by_cluster.size, at => counts.corrected(at, by_cluster[at])))
 
   // Only rounding could make it larger, but that would be enough to lower a grade.
