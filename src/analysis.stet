@@ -94,7 +94,9 @@ pub fn percentile(
 pub spec fn is_about(found: Estimate, plan: Plan, observations: [Observation]) -> Bool {
   found.degrees_of_freedom == plan.design.clusters.size - plan.design.strata.size
     and found.sample_size == observations.size
-    and not (found.is_tied_by_counts and plan.design.counts is none)
+    and (if plan.design.counts is none {
+      found.concerns.has(:tied_values) == (found.spread == :tied)
+    })
     and ((found.grade == :unreliable and found.concerns.has(:few_clusters))
       or Set.of(observations.map(one => one.cluster)).size >= 5)
     and not (found.concerns.has(:beyond_the_data)

@@ -3,7 +3,7 @@
 
 import ./analysis { is_about }
 import ./effects { Effects }
-import ./estimate { Estimate, Interval, critical_value, discounts_zeros, heeds }
+import ./estimate { Estimate, Interval, critical_value, discounts_zeros, error_bar, heeds }
 import ./estimators { Statistic }
 import ./linearization
 import ./observation { Observation }
@@ -43,7 +43,7 @@ pub type Comparison {
       @concerns.has(concern)
         or concern == :large_error
         or concern == :very_large_error
-        or (concern == :tied_values and side.is_tied_by_counts)
+        or (concern == :tied_values and side.spread != :tied)
     }
   }
   claim if @first.sample_size < 30 or @second.sample_size < 30 { @grade == :unreliable }
@@ -148,16 +148,10 @@ pub fn between(plan: Plan, first: Side, second: Side, confidence: F64) -> Compar
 
   difference = first.estimate.value - second.estimate.value
   errors = first.effects.minus(second.effects, plan.design).errors(plan.design)
-  standard_error = errors.corrected
   statistic = Statistic { value: difference, errors, effective_size: none }
-  Interval { low, high, spread, .. } =
-    Interval.around(statistic, critical_value(plan.design, confidence))
-  if not (difference.is_finite()
-      and standard_error.is_finite()
-      and low.is_finite()
-      and high.is_finite()) {
-    fail :overflow
-  }
+  interval = Interval.around(statistic, critical_value(plan.design, confidence))
+  bar = error_bar(statistic, interval)
+  standard_error = bar.standard_error
 
   // An error that has lost digits would give a p-value that has too.
   if 0.0 < standard_error < F64.smallest_normal() { fail :overflow }
@@ -171,10 +165,9 @@ pub fn between(plan: Plan, first: Side, second: Side, confidence: F64) -> Compar
 
   differing = clusters_of_differences(plan, first.answers, second.answers)
   concerns = concerns_about_contrast(Contrast {
-    of_sides: passed_on(first.estimate) + passed_on(second.estimate),
-    standard_error,
-    has_width: low < high,
-    spread,
+    bar,
+    concerns_of_sides: first.estimate.concerns + second.estimate.concerns,
+    spreads_of_sides: (first.estimate.spread, second.estimate.spread),
     records: differing.size,
     clusters: Set.of(differing).size,
   })
@@ -184,8 +177,8 @@ pub fn between(plan: Plan, first: Side, second: Side, confidence: F64) -> Compar
     second: second.estimate,
     difference,
     standard_error,
-    low,
-    high,
+    low: interval.low,
+    high: interval.high,
     degrees_of_freedom,
     p_value,
     grade: grade_for(concerns),
@@ -213,11 +206,6 @@ fn are_apart(one: F64, other: F64) -> Bool {
 // Whether these records are fewer than 30, or lie in fewer than 5 clusters.
 pub spec fn are_few(plan: Plan, rows: [Int]) -> Bool {
   rows.size < 30 or Set.of(rows.map(row => plan.records[row].cluster)).size < 5
-}
-
-// A side that was sampled whole has no error of its own, and that takes nothing from a comparison.
-fn passed_on(side: Estimate) -> List<Concern> {
-  side.concerns.filter(concern => not (concern == :tied_values and side.is_tied_by_counts))
 }
 
 // Returns the cluster of each record that tells the sides apart. One with no weight is in neither

@@ -4,7 +4,7 @@ import ./design { Design }
 import ./estimators { Statistic }
 import ./observation { Observation }
 import ./problem { Problem }
-import ./reliability { Concern, Evidence, Grade, Spread, concerns_about, grade_for }
+import ./reliability { Concern, ErrorBar, Evidence, Grade, Spread, concerns_about, grade_for }
 import ./student
 import ./sums { is_magnitude }
 import ./weighing { ByWeight, weigh }
@@ -25,8 +25,8 @@ pub type Estimate {
   pub readonly grade: Grade,
   // The reasons for the grade, with the most serious first.
   pub readonly concerns: List<Concern>,
-  // Whether it only has `tied_values` because counts took all the width from its error bar.
-  internal readonly is_tied_by_counts: Bool,
+  // What its interval would be like without counts, which a comparison goes by.
+  internal readonly spread: Spread,
 }
   claim @low <= @value <= @high and @low.is_finite() and @high.is_finite()
   claim @standard_error >= 0.0 and @standard_error.is_finite()
@@ -36,7 +36,10 @@ pub type Estimate {
   claim not @concerns.has(:few_differences)
   claim if @grade == :reliable { 0.0 < @standard_error <= 0.15 * @value.abs() * (1.0 + 1e-12) }
   claim if @grade == :reliable { @low < @high }
-  claim if @is_tied_by_counts {
+  // These two go by what was sampled, but for a point that would otherwise be called reliable.
+  claim @concerns.has(:no_variation) == (@spread == :flat)
+  claim if @spread == :tied { @concerns.has(:tied_values) }
+  claim if @spread != :tied and @concerns.has(:tied_values) {
     @concerns == [:tied_values] and (@standard_error == 0.0 or @low == @high)
   }
 
@@ -88,6 +91,16 @@ pub fn Interval.around_mean(
   Interval { ..interval, is_beyond_the_data }
 }
 
+// Returns the error bar to grade an estimate or a difference by, or fails if a number overflowed.
+pub fn error_bar(statistic: Statistic, interval: Interval) -> ErrorBar fails Problem {
+  Statistic { value, errors, effective_size, .. } = statistic
+  Interval { low, high, spread, .. } = interval
+  if not (value.is_finite() and errors.corrected.is_finite()) { fail :overflow }
+  if not (low.is_finite() and high.is_finite()) { fail :overflow }
+  if effective_size is some(size) and not size.is_finite() { fail :overflow }
+  ErrorBar { standard_error: errors.corrected, has_width: low < high, spread }
+}
+
 // Whether the grade is as low as this count and this freedom by weight call for. The freedom's
 // concerns are named, since they're ones that a comparison takes from its sides.
 pub spec fn heeds(found: Estimate, by_weight: ByWeight) -> Bool {
@@ -122,22 +135,12 @@ pub fn report(
   claim if succeeds {
     result.low == interval.low
       and result.high == interval.high
+      and result.standard_error == statistic.errors.corrected
+      and result.spread == interval.spread
       and result.concerns.has(:beyond_the_data) == interval.is_beyond_the_data
   }
 
   claim if succeeds and interval.is_beyond_the_data { result.grade == :unreliable }
-
-  // These two go by what was sampled, but for a point that would otherwise be called reliable.
-  claim if succeeds {
-    result.concerns.has(:no_variation) == (interval.spread == :flat)
-      and result.concerns.has(:tied_values)
-        == (interval.spread == :tied or result.is_tied_by_counts)
-  }
-
-  claim if succeeds and result.is_tied_by_counts {
-    interval.spread == :wide
-      and (statistic.errors.corrected == 0.0 or interval.low == interval.high)
-  }
 
   claim if succeeds {
     result.degrees_of_freedom == design.clusters.size - design.strata.size
@@ -153,28 +156,17 @@ pub fn report(
 
   claim if succeeds and statistic.is_total { discounts_zeros(result, observations) }
 
-  Statistic { value, errors, effective_size, is_total } = statistic
-  standard_error = errors.corrected
+  Statistic { value, effective_size, is_total, .. } = statistic
   Interval { low, high, spread, is_beyond_the_data } = interval
-  if not (value.is_finite()
-      and standard_error.is_finite()
-      and low.is_finite()
-      and high.is_finite()) {
-    fail :overflow
-  }
-
-  if effective_size is some(size) and not size.is_finite() { fail :overflow }
-
+  bar = error_bar(statistic, interval)
   clusters = Set.of(observations.map(one => one.cluster))
   strata = Set.of(clusters.map(number => design.stratum_numbers[number]))
   by_weight = weigh(design, observations, is_total)
   concerns = concerns_about(Evidence {
     value,
-    standard_error,
+    bar,
     effective_size,
     is_total,
-    has_width: low < high,
-    spread,
     is_beyond_the_data,
     records: if is_total { observations.count(one => one.value != 0.0) } else { observations.size },
     clusters: clusters.size,
@@ -185,14 +177,14 @@ pub fn report(
 
   Estimate {
     value,
-    standard_error,
+    standard_error: bar.standard_error,
     low,
     high,
     degrees_of_freedom: design.degrees_of_freedom(),
     sample_size: observations.size,
     effective_size,
     grade: grade_for(concerns),
-    is_tied_by_counts: concerns.has(:tied_values) and spread != :tied,
     concerns,
+    spread,
   }
 }

@@ -32,14 +32,20 @@ pub fn Spread.of(varies: Bool, low: F64, high: F64) -> Spread {
   if not varies { :flat } else if low < high { :wide } else { :tied }
 }
 
-pub data Evidence {
-  value: F64,
+// What a grade needs to know about the error bar of an estimate or a difference.
+pub data ErrorBar {
   standard_error: F64,
-  effective_size: F64?,
-  is_total: Bool,
   // Whether the interval's two ends differ.
   has_width: Bool,
   spread: Spread,
+}
+
+// What an estimate is graded by.
+pub data Evidence {
+  value: F64,
+  bar: ErrorBar,
+  effective_size: F64?,
+  is_total: Bool,
   is_beyond_the_data: Bool,
   // How many records are behind the estimate. A total's leave out those whose value is 0.
   records: Size,
@@ -56,7 +62,7 @@ pub data Evidence {
 pub fn concerns_about(evidence: Evidence) -> List<Concern> {
   claim result.has(:few_records) == (evidence.records < 30)
   claim if result.is_empty() {
-    evidence.standard_error != 0.0 and not evidence.has_error_above(0.15)
+    evidence.bar.standard_error != 0.0 and not evidence.has_error_above(0.15)
   }
 
   // A low count or freedom by weight never goes without a concern.
@@ -70,17 +76,15 @@ pub fn concerns_about(evidence: Evidence) -> List<Concern> {
   }
 
   concerns = Concern.all.filter(concern => evidence.raises(concern))
-  or_tied(concerns, evidence.standard_error, evidence.has_width)
+  or_tied(concerns, evidence.bar)
 }
 
 // What a comparison is graded by.
 pub data Contrast {
-  // The concerns of both sides.
-  of_sides: List<Concern>,
-  // These three are about the difference.
-  standard_error: F64,
-  has_width: Bool,
-  spread: Spread,
+  // The difference's own.
+  bar: ErrorBar,
+  concerns_of_sides: List<Concern>,
+  spreads_of_sides: (Spread, Spread),
   // These count the records that tell the sides apart, and the clusters that hold them.
   records: Size,
   clusters: Size,
@@ -89,13 +93,16 @@ pub data Contrast {
 // Lists the most serious first.
 pub fn concerns_about_contrast(contrast: Contrast) -> List<Concern> {
   concerns = Concern.all.filter(concern => contrast.raises(concern))
-  or_tied(concerns, contrast.standard_error, contrast.has_width)
+  or_tied(concerns, contrast.bar)
 }
 
 // Counts can take all the width from an error bar. That's no concern in itself, but an error bar
 // with no width is never called reliable, so it gets one if it has no other.
-fn or_tied(take concerns: List<Concern>, standard_error: F64, has_width: Bool) -> List<Concern> {
-  if concerns.is_empty() and (standard_error == 0.0 or not has_width) { return [:tied_values] }
+fn or_tied(take concerns: List<Concern>, bar: ErrorBar) -> List<Concern> {
+  if concerns.is_empty() and (bar.standard_error == 0.0 or not bar.has_width) {
+    return [:tied_values]
+  }
+
   concerns
 }
 
@@ -118,7 +125,7 @@ fn Evidence.raises(self, concern: Concern) -> Bool {
     :dominant_strata =>
       @freedom_by_weight is some(freedom) and freedom < 4 and 2 * freedom < @clusters - @strata
     :few_differences => false
-    :no_variation => @spread == :flat
+    :no_variation => @bar.spread == :flat
     :beyond_the_data => @is_beyond_the_data
     :very_large_error => @has_error_above(0.3)
     :large_error => @has_error_above(0.15) and not @has_error_above(0.3)
@@ -129,7 +136,7 @@ fn Evidence.raises(self, concern: Concern) -> Bool {
     :few_comparisons => @has_few_comparisons()
     :uneven_clusters =>
       @clusters_by_weight is some(count) and 5 <= count <= 8 and not @has_few_comparisons()
-    :tied_values => @spread == :tied
+    :tied_values => @bar.spread == :tied
   }
 }
 
@@ -139,17 +146,24 @@ fn Evidence.has_few_comparisons(self) -> Bool { @clusters - @strata < 8 }
 
 // The allowance keeps rounding from turning "equal" into "above".
 fn Evidence.has_error_above(self, share: F64) -> Bool {
-  @standard_error > share * @value.abs() * (1.0 + 1e-12)
+  @bar.standard_error > share * @value.abs() * (1.0 + 1e-12)
 }
 
 fn Contrast.raises(self, concern: Concern) -> Bool {
-  is_inherited = @of_sides.has(concern)
   match concern {
     // A precise difference of 0 is a good answer.
     :very_large_error | :large_error => false
     :few_differences => @records < 30 or @clusters < 5
-    :no_variation => is_inherited or @spread == :flat
-    :tied_values => is_inherited or @spread == :tied
-    else => is_inherited
+
+    // These two go by what was sampled. A side that was sampled whole has no error of its own, and
+    // that takes nothing from a comparison.
+    :no_variation => @has_any(:flat)
+    :tied_values => @has_any(:tied)
+    else => @concerns_of_sides.has(concern)
   }
+}
+
+// Whether the difference or either side has this spread.
+fn Contrast.has_any(self, spread: Spread) -> Bool {
+  @bar.spread == spread or @spreads_of_sides.0 == spread or @spreads_of_sides.1 == spread
 }
