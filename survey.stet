@@ -4,9 +4,10 @@
 pub module
 
 import ./src/analysis
-import ./src/comparison { Answer, Kind, Side, are_few, differ }
+import ./src/comparison { Answer, Side, are_few, differ }
 import ./src/design { Cluster, Design }
 import ./src/estimate
+import ./src/kind { Kind }
 import ./src/observation { Observation }
 import ./src/plan { Placement, Plan }
 import ./src/problem

@@ -15,7 +15,7 @@ pub fn total(plan: Plan, observations: [Observation], confidence: F64) -> Estima
   }
 
   claim if succeeds {
-    heeds(result, weigh(plan.design, observations, is_total: true))
+    heeds(result, weigh(plan.design, observations, :total))
       and discounts_zeros(result, observations)
   }
 
@@ -24,21 +24,19 @@ pub fn total(plan: Plan, observations: [Observation], confidence: F64) -> Estima
 
   critical = critical_value(plan.design, confidence)
   statistic = estimators.total(plan, observations)
-  report(plan.design, observations, statistic, Interval.around(statistic, critical))
+  report(plan.design, observations, :total, statistic, Interval.around(statistic, critical))
 }
 
 pub fn mean(plan: Plan, observations: [Observation], confidence: F64) -> Estimate fails Problem {
   claim if succeeds { is_about(result, plan, observations) }
-  claim if succeeds {
-    heeds(result, weigh(plan.design, observations, is_total: false))
-  }
+  claim if succeeds { heeds(result, weigh(plan.design, observations, :mean)) }
 
   claim never fails :bad_value(_)
 
   critical = critical_value(plan.design, confidence)
   statistic = estimators.ratio(plan, observations)
   interval = Interval.around_mean(statistic, critical, observations)
-  report(plan.design, observations, statistic, interval)
+  report(plan.design, observations, :mean, statistic, interval)
 }
 
 pub fn ratio(plan: Plan, observations: [Observation], confidence: F64) -> Estimate fails Problem {
@@ -53,7 +51,7 @@ pub fn ratio(plan: Plan, observations: [Observation], confidence: F64) -> Estima
       weigh(
         plan.design,
         observations.filter(one => one.value != 0.0 or one.denominator != 0.0),
-        is_total: false,
+        :ratio,
       ),
     )
   }
@@ -67,7 +65,7 @@ pub fn ratio(plan: Plan, observations: [Observation], confidence: F64) -> Estima
   relevant = observations.filter(one => one.value != 0.0 or one.denominator != 0.0)
   if relevant.is_empty() and not observations.is_empty() { fail :zero_denominator }
   statistic = estimators.ratio(plan, relevant)
-  report(plan.design, relevant, statistic, Interval.around(statistic, critical))
+  report(plan.design, relevant, :ratio, statistic, Interval.around(statistic, critical))
 }
 
 pub fn percentile(
@@ -77,16 +75,14 @@ pub fn percentile(
   confidence: F64,
 ) -> Estimate fails Problem {
   claim if succeeds { is_about(result, plan, observations) }
-  claim if succeeds {
-    heeds(result, weigh(plan.design, observations, is_total: false))
-  }
+  claim if succeeds { heeds(result, weigh(plan.design, observations, :mean)) }
 
   claim never fails :bad_value(_)
 
   if not (0.0 < percent < 100.0) { fail :bad_percent }
   critical = critical_value(plan.design, confidence)
   found = percentiles.woodruff(plan, observations, percent / 100.0, critical)
-  report(plan.design, observations, found.statistic, found.interval)
+  report(plan.design, observations, :mean, found.statistic, found.interval)
 }
 
 // Whether the estimate has the whole design's degrees of freedom, and a size and a grade that are

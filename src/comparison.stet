@@ -1,10 +1,12 @@
 // Compares two estimates from one sample. Their groups share clusters, so the difference's error
-// comes from each cluster's effects on both, and not from the two errors.
+// comes from each cluster's effects on both, and not from the two errors. Percentiles can't be
+// compared, since ties make that interval too narrow.
 
 import ./analysis { is_about }
 import ./effects { Effects }
 import ./estimate { Estimate, Interval, critical_value, discounts_zeros, error_bar, heeds }
 import ./estimators { Statistic }
+import ./kind { Kind }
 import ./linearization
 import ./observation { Observation }
 import ./plan { Plan }
@@ -54,12 +56,11 @@ pub Comparison is Equal
 // What one record says on one side. The denominators of a total and a mean are all 1.
 pub data Answer { value: F64, denominator: F64 }
 
-// What's compared, and what a record outside the group counts as. Percentiles can't be compared,
-// since ties make that interval too narrow.
-pub table Kind | outside: Answer? {
-  total        | Answer { value: 0.0, denominator: 1.0 }
-  mean         | none
-  ratio        | Answer { value: 0.0, denominator: 0.0 }
+// What a record outside the group counts as.
+table outsider(kind: Kind) -> Answer? {
+  :total => Answer { value: 0.0, denominator: 1.0 }
+  :mean  => none
+  :ratio => Answer { value: 0.0, denominator: 0.0 }
 }
 
 // What a comparison needs to know about each of its sides. There's an answer for every record of
@@ -76,13 +77,13 @@ pub fn Side.new(
 ) -> Side fails Problem {
   claim if succeeds and kind != :ratio {
     is_about(result.estimate, plan, observations)
-      and heeds(result.estimate, weigh(plan.design, observations, is_total: kind == :total))
+      and heeds(result.estimate, weigh(plan.design, observations, kind))
   }
 
   spec relevant = observations.filter(one => one.value != 0.0 or one.denominator != 0.0)
   claim if succeeds and kind == :ratio {
     is_about(result.estimate, plan, relevant)
-      and heeds(result.estimate, weigh(plan.design, relevant, is_total: false))
+      and heeds(result.estimate, weigh(plan.design, relevant, kind))
   }
 
   claim if succeeds and kind == :total { discounts_zeros(result.estimate, observations) }
@@ -99,7 +100,7 @@ pub fn Side.new(
     :mean | :ratio => estimators.effects_on_ratio(plan, observations, alone.value)
   }
 
-  var answers = List.filled(plan.records.size, kind.outside)
+  var answers = List.filled(plan.records.size, outsider(kind))
   for at, one in observations {
     answers[rows[at]] = Answer { value: one.value, denominator: one.denominator }
   }
@@ -124,7 +125,7 @@ pub spec fn has_answers(
             and identical(answer, some(Answer { value: one.value, denominator: one.denominator }))
         }
       } else {
-        identical(answer, kind.outside)
+        identical(answer, outsider(kind))
       }
     }
 }

@@ -2,6 +2,7 @@
 
 import ./design { Design }
 import ./estimators { Statistic }
+import ./kind { Kind }
 import ./observation { Observation }
 import ./problem { Problem }
 import ./reliability { Concern, ErrorBar, Evidence, Grade, Spread, concerns_about, grade_for }
@@ -124,6 +125,7 @@ pub spec fn discounts_zeros(total: Estimate, observations: [Observation]) -> Boo
 pub fn report(
   design: Design,
   observations: [Observation],
+  kind: Kind,
   statistic: Statistic,
   interval: Interval,
 ) -> Estimate fails Problem {
@@ -150,25 +152,23 @@ pub fn report(
     result.grade == :unreliable and result.concerns.has(:few_clusters)
   }
 
-  claim if succeeds {
-    heeds(result, weigh(design, observations, statistic.is_total))
-  }
+  claim if succeeds { heeds(result, weigh(design, observations, kind)) }
 
-  claim if succeeds and statistic.is_total { discounts_zeros(result, observations) }
+  claim if succeeds and kind == :total { discounts_zeros(result, observations) }
 
-  Statistic { value, effective_size, is_total, .. } = statistic
+  Statistic { value, effective_size, .. } = statistic
   Interval { low, high, spread, is_beyond_the_data } = interval
   bar = error_bar(statistic, interval)
   clusters = Set.of(observations.map(one => one.cluster))
   strata = Set.of(clusters.map(number => design.stratum_numbers[number]))
-  by_weight = weigh(design, observations, is_total)
+  by_weight = weigh(design, observations, kind)
   concerns = concerns_about(Evidence {
+    kind,
     value,
     bar,
     effective_size,
-    is_total,
     is_beyond_the_data,
-    records: if is_total { observations.count(one => one.value != 0.0) } else { observations.size },
+    records: kind.records_in(observations),
     clusters: clusters.size,
     strata: strata.size,
     clusters_by_weight: by_weight.clusters,

@@ -9,7 +9,7 @@ import ./problem { Problem }
 import ./sums { is_magnitude, norm, sum_of }
 import ./variance { Errors }
 
-pub data Statistic { value: F64, errors: Errors, effective_size: F64?, is_total: Bool = false }
+pub data Statistic { value: F64, errors: Errors, effective_size: F64? }
 
 pub fn total(plan: Plan, observations: [Observation]) -> Statistic fails Problem {
   claim if succeeds {
@@ -24,7 +24,6 @@ pub fn total(plan: Plan, observations: [Observation]) -> Statistic fails Problem
     value,
     errors,
     effective_size: effective_size(plan, observations, errors.corrected, one => one.value),
-    is_total: true,
   }
 }
 

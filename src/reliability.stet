@@ -1,5 +1,7 @@
 // Grades how far an estimate and its error bar can be trusted.
 
+import ./kind { Kind }
+
 pub type Grade = reliable | caution | unreliable
 
 // A reason for a lower grade, with the best grade that it allows.
@@ -42,10 +44,10 @@ pub data ErrorBar {
 
 // What an estimate is graded by.
 pub data Evidence {
+  kind: Kind,
   value: F64,
   bar: ErrorBar,
   effective_size: F64?,
-  is_total: Bool,
   is_beyond_the_data: Bool,
   // How many records are behind the estimate. A total's leave out those whose value is 0.
   records: Size,
@@ -132,7 +134,8 @@ fn Evidence.raises(self, concern: Concern) -> Bool {
 
     // A simple random sample knows the population's size exactly, so beside one even a precise
     // total can have an effective size near 0.
-    :small_effective_size => not @is_total and @effective_size is some(size) and size.round() < 30.0
+    :small_effective_size =>
+      @kind != :total and @effective_size is some(size) and size.round() < 30.0
     :few_comparisons => @has_few_comparisons()
     :uneven_clusters =>
       @clusters_by_weight is some(count) and 5 <= count <= 8 and not @has_few_comparisons()

@@ -2,10 +2,10 @@ import ../tests/helpers { verdict }
 
 // This is on the good side of every limit, by as little as it can be.
 const sound = Evidence {
+  kind: :mean,
   value: 100.0,
   bar: ErrorBar { standard_error: 15.0, has_width: true, spread: :wide },
   effective_size: 29.5,
-  is_total: false,
   is_beyond_the_data: false,
   records: 30,
   clusters: 9,
@@ -73,9 +73,9 @@ test "an error is compared with the estimate's magnitude" {
 }
 
 test "a small effective size counts against anything but a total" {
-  small = Evidence { ..sound, effective_size: 29.4 }
+  small = Evidence { ..sound, kind: each(:mean, :ratio), effective_size: 29.4 }
   expect verdict(small) == "caution small_effective_size"
-  expect verdict(Evidence { ..small, is_total: true }) == "reliable"
+  expect verdict(Evidence { ..small, kind: :total }) == "reliable"
 }
 
 test "an error bar with no width is never reliable" {

@@ -2,6 +2,7 @@
 // weigh more than others.
 
 import ./design { Design }
+import ./kind { Kind }
 import ./observation { Observation }
 import ./sums { Sum, sum_of }
 
@@ -22,18 +23,17 @@ type Part { cluster: Int, fraction: F64, exponent: Int }
 type Load { amount: F64, freedom: Int }
 
 // A cluster that was sure to be chosen is left out.
-pub fn weigh(design: Design, observations: [Observation], is_total: Bool) -> ByWeight {
-  sizes = cluster_sizes(design, observations, is_total)
+pub fn weigh(design: Design, observations: [Observation], kind: Kind) -> ByWeight {
+  sizes = cluster_sizes(design, observations, kind)
   ByWeight { clusters: count_by_weight(sizes), freedom: freedom_by_weight(design, sizes) }
 }
 
 // Returns the size of each cluster whose size is above 0.
-fn cluster_sizes(design: Design, observations: [Observation], is_total: Bool) -> List<Part> {
+fn cluster_sizes(design: Design, observations: [Observation], kind: Kind) -> List<Part> {
   var parts = observations.filter_map(one => {
-    // The denominators of a mean and a percentile are all 1.
-    amount = if is_total { one.value } else { one.denominator }
+    amount = kind.size_of(one)
     if amount == 0.0 or design.is_certain(one.cluster) { return none }
-    (weight, factor) = (one.weight.frexp(), amount.abs().frexp())
+    (weight, factor) = (one.weight.frexp(), amount.frexp())
     Part { cluster: one.cluster, fraction: weight.0 * factor.0, exponent: weight.1 + factor.1 }
   })
 
