@@ -4,7 +4,7 @@
 pub module
 
 import ./src/analysis
-import ./src/comparison { Answer, Side, are_few, differ }
+import ./src/comparison { Answer, Side, have_few_differences }
 import ./src/design { Cluster, Design }
 import ./src/estimate
 import ./src/kind { Kind }
@@ -203,7 +203,8 @@ pub fn Sample.percentile(
 }
 
 // Estimates this group's total of a value, minus another group's total of its own. The groups have
-// to be from the same sample, and may overlap or be the same.
+// to be from the same sample, and may overlap or be the same. The first side is finished before the
+// second is read, so any refusal of it comes first.
 pub fn Sample.compare_totals<Row: Owned, Other: Owned>(
   self,
   value_of: fn(Row) -> F64?,
@@ -215,7 +216,24 @@ pub fn Sample.compare_totals<Row: Owned, Other: Owned>(
     result.grade == :unreliable
   }
 
-  @compare(:total, value_of, _ => 1.0, other, other_value_of, _ => 1.0, confidence)
+  claim if not @plan.is_same(other.plan) { fails :different_samples }
+  claim if succeeds {
+    result.degrees_of_freedom == @plan.design.degrees_of_freedom()
+      and if @members.size < 30 or other.members.size < 30 { result.grade == :unreliable }
+  }
+
+  claim if succeeds {
+    result.concerns.has(:few_differences) == have_few_differences(
+      @plan,
+      @answers(:total, value_of, _ => 1.0),
+      other.answers(:total, other_value_of, _ => 1.0),
+    )
+  }
+
+  @check_same_sample(other)
+  first = @side(:total, value_of, _ => 1.0, confidence)
+  second = other.side(:total, other_value_of, _ => 1.0, confidence)
+  comparison.between(@plan, first, second, confidence)
 }
 
 // Estimates this group's mean minus another's, as `compare_totals` does for totals.
@@ -226,7 +244,24 @@ pub fn Sample.compare_means<Row: Owned, Other: Owned>(
   other_value_of: fn(Other) -> F64?,
   confidence: F64 = 0.95,
 ) -> Comparison fails Problem {
-  @compare(:mean, value_of, _ => 1.0, other, other_value_of, _ => 1.0, confidence)
+  claim if not @plan.is_same(other.plan) { fails :different_samples }
+  claim if succeeds {
+    result.degrees_of_freedom == @plan.design.degrees_of_freedom()
+      and if @members.size < 30 or other.members.size < 30 { result.grade == :unreliable }
+  }
+
+  claim if succeeds {
+    result.concerns.has(:few_differences) == have_few_differences(
+      @plan,
+      @answers(:mean, value_of, _ => 1.0),
+      other.answers(:mean, other_value_of, _ => 1.0),
+    )
+  }
+
+  @check_same_sample(other)
+  first = @side(:mean, value_of, _ => 1.0, confidence)
+  second = other.side(:mean, other_value_of, _ => 1.0, confidence)
+  comparison.between(@plan, first, second, confidence)
 }
 
 // Estimates this group's ratio minus another's, as `compare_totals` does for totals.
@@ -239,8 +274,22 @@ pub fn Sample.compare_ratios<Row: Owned, Other: Owned>(
   other_denominator_of: fn(Other) -> F64?,
   confidence: F64 = 0.95,
 ) -> Comparison fails Problem {
-  @compare(
-    :ratio, numerator_of, denominator_of, other, other_numerator_of, other_denominator_of,
-    confidence,
-  )
+  claim if not @plan.is_same(other.plan) { fails :different_samples }
+  claim if succeeds {
+    result.degrees_of_freedom == @plan.design.degrees_of_freedom()
+      and if @members.size < 30 or other.members.size < 30 { result.grade == :unreliable }
+  }
+
+  claim if succeeds {
+    result.concerns.has(:few_differences) == have_few_differences(
+      @plan,
+      @answers(:ratio, numerator_of, denominator_of),
+      other.answers(:ratio, other_numerator_of, other_denominator_of),
+    )
+  }
+
+  @check_same_sample(other)
+  first = @side(:ratio, numerator_of, denominator_of, confidence)
+  second = other.side(:ratio, other_numerator_of, other_denominator_of, confidence)
+  comparison.between(@plan, first, second, confidence)
 }

@@ -138,11 +138,8 @@ pub fn between(plan: Plan, first: Side, second: Side, confidence: F64) -> Compar
   }
 
   claim if succeeds {
-    result.concerns.has(:few_differences) == are_few(
-      plan,
-      range_list(0, plan.records.size)
-        .filter(row => differ(first.answers[row], second.answers[row])),
-    )
+    result.concerns.has(:few_differences)
+      == have_few_differences(plan, first.answers, second.answers)
   }
 
   claim if 0.0 < confidence < 1.0 { succeeds or fails :overflow }
@@ -188,7 +185,7 @@ pub fn between(plan: Plan, first: Side, second: Side, confidence: F64) -> Compar
 }
 
 // Whether a record with these answers on the two sides tells them apart.
-pub fn differ(first: Answer?, second: Answer?) -> Bool {
+fn differ(first: Answer?, second: Answer?) -> Bool {
   match (first, second) {
     (some(one), some(other)) =>
       are_apart(one.value, other.value) or are_apart(one.denominator, other.denominator)
@@ -204,8 +201,11 @@ fn are_apart(one: F64, other: F64) -> Bool {
   (one - other).abs() * 1e12 > max(one.abs(), other.abs())
 }
 
-// Whether these records are fewer than 30, or lie in fewer than 5 clusters.
-pub spec fn are_few(plan: Plan, rows: [Int]) -> Bool {
+// Whether the records that tell two sides apart are fewer than 30, or lie in fewer than 5 clusters.
+pub spec fn have_few_differences(plan: Plan, first: [Answer?], second: [Answer?]) -> Bool {
+  require first.size >= plan.records.size, second.size >= plan.records.size
+
+  rows = range_list(0, plan.records.size).filter(row => differ(first[row], second[row]))
   rows.size < 30 or Set.of(rows.map(row => plan.records[row].cluster)).size < 5
 }
 

@@ -2,57 +2,8 @@
 
 part of survey
 
-fn Sample.compare<Row: Owned, Other: Owned>(
-  self,
-  kind: Kind,
-  value_of: fn(Row) -> F64?,
-  denominator_of: fn(Row) -> F64?,
-  other: Sample<Other>,
-  other_value_of: fn(Other) -> F64?,
-  other_denominator_of: fn(Other) -> F64?,
-  confidence: F64,
-) -> Comparison fails Problem {
-  claim if not @plan.is_same(other.plan) { fails :different_samples }
-  claim if succeeds {
-    result.degrees_of_freedom == @plan.design.degrees_of_freedom()
-  }
-
-  claim if succeeds and (@members.size < 30 or other.members.size < 30) {
-    result.grade == :unreliable
-  }
-
-  claim if succeeds
-      and kind == :total
-      and (@has_few_values(value_of) or other.has_few_values(other_value_of)) {
-    result.grade == :unreliable
-  }
-
-  claim if succeeds {
-    result.concerns.has(:few_differences) == are_few(
-      @plan,
-      range_list(0, @plan.records.size).filter(
-        row => differ(
-          @answer_at(row, kind, value_of, denominator_of),
-          other.answer_at(row, kind, other_value_of, other_denominator_of),
-        )
-      ),
-    )
-  }
-
+fn Sample.check_same_sample<Row: Owned, Other: Owned>(self, other: Sample<Other>) fails Problem {
   if not @plan.is_same(other.plan) { fail :different_samples }
-
-  // The first side is finished before the second is read, so any refusal of it comes first.
-  first = @side(kind, value_of, denominator_of, confidence)
-  second = other.side(kind, other_value_of, other_denominator_of, confidence)
-  proof filter_same(
-    range_list(0, @plan.records.size),
-    row => differ(first.answers[row], second.answers[row]),
-    row => differ(
-      @answer_at(row, kind, value_of, denominator_of),
-      other.answer_at(row, kind, other_value_of, other_denominator_of),
-    ),
-  )
-  comparison.between(@plan, first, second, confidence)
 }
 
 fn Sample.side(
@@ -68,13 +19,20 @@ fn Sample.side(
   }
 
   claim if succeeds {
-    result.answers.size == @plan.records.size and every row, answer in result.answers {
-      identical(answer, @answer_at(row, kind, value_of, denominator_of))
-    }
+    identical(result.answers, @answers(kind, value_of, denominator_of))
   }
 
   rows = @members.map(member => member.row)
   Side.new(@plan, kind, rows, @observe(value_of, denominator_of), confidence)
+}
+
+spec fn Sample.answers(
+  self,
+  kind: Kind,
+  value_of: fn(Row) -> F64?,
+  denominator_of: fn(Row) -> F64?,
+) -> [Answer?] {
+  range_list(0, @plan.records.size).map(row => @answer_at(row, kind, value_of, denominator_of))
 }
 
 // What a record counts as, on this side of a comparison.
