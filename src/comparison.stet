@@ -186,6 +186,8 @@ pub fn between(plan: Plan, first: Side, second: Side, confidence: F64) -> Compar
 
 // Whether a record with these answers on the two sides tells them apart.
 fn differ(first: Answer?, second: Answer?) -> Bool {
+  claim result == tells_apart(first, second)
+
   match (first, second) {
     (some(one), some(other)) =>
       are_apart(one.value, other.value) or are_apart(one.denominator, other.denominator)
@@ -205,8 +207,25 @@ fn are_apart(one: F64, other: F64) -> Bool {
 pub spec fn have_few_differences(plan: Plan, first: [Answer?], second: [Answer?]) -> Bool {
   require first.size >= plan.records.size, second.size >= plan.records.size
 
-  rows = range_list(0, plan.records.size).filter(row => differ(first[row], second[row]))
+  rows = range_list(0, plan.records.size).filter(row => tells_apart(first[row], second[row]))
   rows.size < 30 or Set.of(rows.map(row => plan.records[row].cluster)).size < 5
+}
+
+// The claims' own statement of when a record tells two sides apart. It mustn't call `differ` or
+// `are_apart`, or a slip in those would change the claims too.
+spec fn tells_apart(first: Answer?, second: Answer?) -> Bool {
+  if first is some(one) and second is some(other) {
+    return exceeds_allowance(one.value, other.value)
+      or exceeds_allowance(one.denominator, other.denominator)
+  }
+
+  (first is none) != (second is none)
+}
+
+// Whether the gap between two numbers is more than 1e-12 of each one's magnitude.
+spec fn exceeds_allowance(one: F64, other: F64) -> Bool {
+  scaled_gap = (one - other).abs() * 1e12
+  scaled_gap > one.abs() and scaled_gap > other.abs()
 }
 
 // Returns the cluster of each record that tells the sides apart. One with no weight is in neither
@@ -214,7 +233,7 @@ pub spec fn have_few_differences(plan: Plan, first: [Answer?], second: [Answer?]
 fn clusters_of_differences(plan: Plan, first: [Answer?], second: [Answer?]) -> List<Int> {
   claim result
     == range_list(0, plan.records.size)
-      .filter(row => differ(first[row], second[row]))
+      .filter(row => tells_apart(first[row], second[row]))
       .map(row => plan.records[row].cluster)
 
   var clusters = List<Int>()
