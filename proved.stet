@@ -40,10 +40,10 @@ pub fn analyze(
   // Nobody is told that an interval runs past values that lie on both sides of it.
   claim if succeeds and result.concerns.has(:beyond_the_data) {
     not (any record in records {
-      record.counts() and record.value is some(value) and value < result.low
+      record.is_included() and record.value is some(value) and value < result.low
     }
       and any record in records {
-        record.counts() and record.value is some(value) and value > result.high
+        record.is_included() and record.value is some(value) and value > result.high
       })
   }
 
@@ -112,12 +112,12 @@ fn group_of(given: Survey) -> Sample<Record> fails Problem {
   sample.subgroup(record => record.is_member)
 }
 
-spec fn Record.counts(self) -> Bool { @is_member and @draw.weight > 0.0 }
+spec fn Record.is_included(self) -> Bool { @is_member and @draw.weight > 0.0 }
 
 spec fn Record.has_bad_weight(self) -> Bool { @draw.weight < 0.0 or not @draw.weight.is_finite() }
 
 spec fn Record.has_bad_value(self, question: Question) -> Bool {
-  @counts() and (is_bad(@value) or (question is :ratio and is_bad(@denominator)))
+  @is_included() and (is_bad(@value) or (question is :ratio and is_bad(@denominator)))
 }
 
 spec fn is_bad(value: F64?) -> Bool { not (value is some(number) and number.is_finite()) }

@@ -1,7 +1,9 @@
 // Turns the members' answers into a graded estimate. The user's closures have all been called by
 // now, so what's proved here holds whatever those do, and needn't be proved again for each one.
 
-import ./estimate { Estimate, Interval, critical_value, discounts_zeros, heeds, report }
+import ./estimate {
+  Estimate, Interval, critical_value, discounts_zeros, is_graded_by_weight, report,
+}
 import ./estimators
 import ./observation { Observation }
 import ./percentiles
@@ -11,11 +13,12 @@ import ./weighing { weigh }
 
 pub fn total(plan: Plan, observations: [Observation], confidence: F64) -> Estimate fails Problem {
   claim if succeeds {
-    is_about(result, plan, observations) and not result.concerns.has(:beyond_the_data)
+    has_true_sizes_and_concerns(result, plan, observations)
+      and not result.concerns.has(:beyond_the_data)
   }
 
   claim if succeeds {
-    heeds(result, weigh(plan.design, observations, :total))
+    is_graded_by_weight(result, weigh(plan.design, observations, :total))
       and discounts_zeros(result, observations)
   }
 
@@ -28,8 +31,10 @@ pub fn total(plan: Plan, observations: [Observation], confidence: F64) -> Estima
 }
 
 pub fn mean(plan: Plan, observations: [Observation], confidence: F64) -> Estimate fails Problem {
-  claim if succeeds { is_about(result, plan, observations) }
-  claim if succeeds { heeds(result, weigh(plan.design, observations, :mean)) }
+  claim if succeeds { has_true_sizes_and_concerns(result, plan, observations) }
+  claim if succeeds {
+    is_graded_by_weight(result, weigh(plan.design, observations, :mean))
+  }
 
   claim never fails :bad_value(_)
 
@@ -41,12 +46,15 @@ pub fn mean(plan: Plan, observations: [Observation], confidence: F64) -> Estimat
 
 pub fn ratio(plan: Plan, observations: [Observation], confidence: F64) -> Estimate fails Problem {
   claim if succeeds {
-    is_about(result, plan, observations.filter(one => one.value != 0.0 or one.denominator != 0.0))
-      and not result.concerns.has(:beyond_the_data)
+    has_true_sizes_and_concerns(
+      result,
+      plan,
+      observations.filter(one => one.value != 0.0 or one.denominator != 0.0),
+    ) and not result.concerns.has(:beyond_the_data)
   }
 
   claim if succeeds {
-    heeds(
+    is_graded_by_weight(
       result,
       weigh(
         plan.design,
@@ -74,8 +82,10 @@ pub fn percentile(
   percent: F64,
   confidence: F64,
 ) -> Estimate fails Problem {
-  claim if succeeds { is_about(result, plan, observations) }
-  claim if succeeds { heeds(result, weigh(plan.design, observations, :mean)) }
+  claim if succeeds { has_true_sizes_and_concerns(result, plan, observations) }
+  claim if succeeds {
+    is_graded_by_weight(result, weigh(plan.design, observations, :mean))
+  }
 
   claim never fails :bad_value(_)
 
@@ -87,7 +97,11 @@ pub fn percentile(
 
 // Whether the estimate has the whole design's degrees of freedom, and a size and a grade that are
 // true to these observations.
-pub spec fn is_about(found: Estimate, plan: Plan, observations: [Observation]) -> Bool {
+pub spec fn has_true_sizes_and_concerns(
+  found: Estimate,
+  plan: Plan,
+  observations: [Observation],
+) -> Bool {
   found.degrees_of_freedom == plan.design.clusters.size - plan.design.strata.size
     and found.sample_size == observations.size
     and (if plan.design.counts is none {

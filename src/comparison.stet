@@ -2,9 +2,11 @@
 // comes from each cluster's effects on both, and not from the two errors. Percentiles can't be
 // compared, since ties make that interval too narrow.
 
-import ./analysis { is_about }
+import ./analysis { has_true_sizes_and_concerns }
 import ./effects { Effects }
-import ./estimate { Estimate, Interval, critical_value, discounts_zeros, error_bar, heeds }
+import ./estimate {
+  Estimate, Interval, critical_value, discounts_zeros, error_bar, is_graded_by_weight,
+}
 import ./estimators { Statistic }
 import ./kind { Kind }
 import ./linearization
@@ -76,14 +78,14 @@ pub fn Side.new(
   confidence: F64,
 ) -> Side fails Problem {
   claim if succeeds and kind != :ratio {
-    is_about(result.estimate, plan, observations)
-      and heeds(result.estimate, weigh(plan.design, observations, kind))
+    has_true_sizes_and_concerns(result.estimate, plan, observations)
+      and is_graded_by_weight(result.estimate, weigh(plan.design, observations, kind))
   }
 
   spec relevant = observations.filter(one => one.value != 0.0 or one.denominator != 0.0)
   claim if succeeds and kind == :ratio {
-    is_about(result.estimate, plan, relevant)
-      and heeds(result.estimate, weigh(plan.design, relevant, kind))
+    has_true_sizes_and_concerns(result.estimate, plan, relevant)
+      and is_graded_by_weight(result.estimate, weigh(plan.design, relevant, kind))
   }
 
   claim if succeeds and kind == :total { discounts_zeros(result.estimate, observations) }

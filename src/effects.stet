@@ -19,7 +19,7 @@ pub fn Effects.are_rounding(self) -> Bool { norm(@by_cluster) <= @rounding }
 pub fn Effects.errors(self, design: Design) -> Errors {
   proved require @by_cluster.size == design.clusters.size
 
-  claim is_magnitude(result.corrected) and result.suit(design)
+  claim is_magnitude(result.corrected) and result.are_only_narrowed_by_counts(design)
 
   if @are_rounding() { no_errors } else { @measure(design) }
 }
@@ -29,7 +29,7 @@ pub fn Effects.errors(self, design: Design) -> Errors {
 pub fn Effects.measure(self, design: Design) -> Errors {
   proved require @by_cluster.size == design.clusters.size
 
-  claim is_magnitude(result.corrected) and result.suit(design)
+  claim is_magnitude(result.corrected) and result.are_only_narrowed_by_counts(design)
 
   are_contributing_flat = design.counts is some(counts)
     and variance.norm_of_contributing(counts, @by_cluster) <= @rounding_in_contributing

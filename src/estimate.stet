@@ -104,7 +104,7 @@ pub fn error_bar(statistic: Statistic, interval: Interval) -> ErrorBar fails Pro
 
 // Whether the grade is as low as this count and this freedom by weight call for. The freedom's
 // concerns are named, since they're ones that a comparison takes from its sides.
-pub spec fn heeds(found: Estimate, by_weight: ByWeight) -> Bool {
+pub spec fn is_graded_by_weight(found: Estimate, by_weight: ByWeight) -> Bool {
   (if by_weight.clusters is some(count) {
     (count >= 5 or found.grade == :unreliable) and (count >= 9 or found.grade != :reliable)
   })
@@ -152,7 +152,9 @@ pub fn report(
     result.grade == :unreliable and result.concerns.has(:few_clusters)
   }
 
-  claim if succeeds { heeds(result, weigh(design, observations, kind)) }
+  claim if succeeds {
+    is_graded_by_weight(result, weigh(design, observations, kind))
+  }
 
   claim if succeeds and kind == :total { discounts_zeros(result, observations) }
 

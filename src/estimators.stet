@@ -13,7 +13,7 @@ pub data Statistic { value: F64, errors: Errors, effective_size: F64? }
 
 pub fn total(plan: Plan, observations: [Observation]) -> Statistic fails Problem {
   claim if succeeds {
-    is_magnitude(result.errors.corrected) and result.errors.suit(plan.design)
+    is_magnitude(result.errors.corrected) and result.errors.are_only_narrowed_by_counts(plan.design)
   }
 
   claim succeeds or fails :overflow
@@ -34,7 +34,7 @@ pub fn ratio(plan: Plan, observations: [Observation]) -> Statistic fails Problem
   }
 
   claim if succeeds {
-    is_magnitude(result.errors.corrected) and result.errors.suit(plan.design)
+    is_magnitude(result.errors.corrected) and result.errors.are_only_narrowed_by_counts(plan.design)
   }
 
   claim if fails :members_in_one_cluster(estimate) { estimate.is_finite() }
@@ -96,11 +96,13 @@ fn effective_size(
   count = F64(observations.size)
   weight = sum_of(observations, one => one.weight)
   average = weighted_sum(observations, influence) / weight
-  spread = norm(observations.map(one => (one.weight / weight).sqrt() * (influence(one) - average)))
+  standard_deviation =
+    norm(observations.map(one => (one.weight / weight).sqrt() * (influence(one) - average)))
 
   // The simple sample is drawn from the whole population, and is large enough to expect `count`
   // members. How many it gets varies, which adds to the error of a subgroup's total.
   share = min(weight / plan.total_weight, 1.0)  // Only rounding could take it above 1.
-  simple_error = weight * spread.hypot((1.0 - share).sqrt() * average) / (count - share).sqrt()
+  simple_error =
+    weight * standard_deviation.hypot((1.0 - share).sqrt() * average) / (count - share).sqrt()
   count * (simple_error / divisor / standard_error).powi(2)
 }

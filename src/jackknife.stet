@@ -34,7 +34,9 @@ type Offset =
 
 pub fn errors_of_ratio(design: Design, observations: [Observation], ratio: Ratio) -> Errors
     fails Problem {
-  claim if succeeds { is_magnitude(result.corrected) and result.suit(design) }
+  claim if succeeds {
+    is_magnitude(result.corrected) and result.are_only_narrowed_by_counts(design)
+  }
 
   replicates = Replicates.new(design, observations, ratio, :from_records)
   replicates.check_denominators(design, observations)

@@ -19,7 +19,7 @@ pub fn effects_on_total(design: Design, observations: [Observation]) -> Effects 
 
 // Rounding is judged before the division, which could take the effects out of a float's range.
 pub fn errors_of_ratio(design: Design, observations: [Observation], ratio: Ratio) -> Errors {
-  claim is_magnitude(result.corrected) and result.suit(design)
+  claim is_magnitude(result.corrected) and result.are_only_narrowed_by_counts(design)
 
   residuals = effects_on_residuals(design, observations, ratio)
   if residuals.are_rounding() { return no_errors }
@@ -46,8 +46,8 @@ fn effects_on_residuals(design: Design, observations: [Observation], ratio: Rati
 fn rounding_in_deviations(design: Design, observations: [Observation], ratio: Ratio) -> F64 {
   rounding = rounding_in(observations, one => one.magnitude(ratio.value))
   if observations.all(one => one.denominator >= 0.0) { return rounding }
-  spread = norm(deviations_in(design, observations, one => one.denominator))
-  rounding * max(spread / ratio.denominator.abs(), 1.0)
+  error_of_denominator = norm(deviations_in(design, observations, one => one.denominator))
+  rounding * max(error_of_denominator / ratio.denominator.abs(), 1.0)
 }
 
 fn deviations_in(

@@ -67,10 +67,13 @@ fn error_between(low: F64, high: F64, critical: F64) -> F64 {
 // How far the interval's shares reach below and above the one that was asked for.
 type Margins { lower: F64, upper: F64 } where lower.is_finite() and upper.is_finite()
 
-fn share_where(plan: Plan, observations: [Observation], counts: fn(F64) -> Bool) -> Statistic
+fn share_where(plan: Plan, observations: [Observation], is_included: fn(F64) -> Bool) -> Statistic
     fails Problem {
-  indicators =
-    observations.map(one => Observation { ..one, value: if counts(one.value) { 1.0 } else { 0.0 } })
+  indicators = observations.map(one => Observation {
+    ..one,
+    value: if is_included(one.value) { 1.0 } else { 0.0 },
+  })
+
   estimators.ratio(plan, indicators)
 }
 

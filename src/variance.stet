@@ -15,7 +15,7 @@ pub type Method =
 pub data Errors { corrected: F64, uncorrected: F64 }
 
 // Counts never make an error larger, and without them it's left as it is.
-pub spec fn Errors.suit(self, design: Design) -> Bool {
+pub spec fn Errors.are_only_narrowed_by_counts(self, design: Design) -> Bool {
   not (@corrected > @uncorrected)
     and (identical(@corrected, @uncorrected) or design.counts is not none)
 }
@@ -97,7 +97,7 @@ pub fn jackknife_deviations(design: Design, changes: [F64]) -> List<F64> {
 pub fn errors(design: Design, by_cluster: [F64], are_contributing_flat: Bool) -> Errors {
   proved require by_cluster.size == design.clusters.size
 
-  claim is_magnitude(result.corrected) and result.suit(design)
+  claim is_magnitude(result.corrected) and result.are_only_narrowed_by_counts(design)
 
   uncorrected = uncorrected_error(design, by_cluster)
   counts = design.counts else return Errors { corrected: uncorrected, uncorrected }

@@ -66,7 +66,12 @@ data Units { weight: Int, y: Int, x: Int }
 // Estimates the same thing in plain units and in others, where its size is 2 to the `power` times
 // as much. It may only be refused if one of the `powers` that it's made from is near a float's
 // limit.
-fn compare(units: Units, power: Int, powers: [Int], estimate: fn(Units) -> Estimate fails Problem) {
+fn check_units(
+  units: Units,
+  power: Int,
+  powers: [Int],
+  estimate: fn(Units) -> Estimate fails Problem,
+) {
   plain = estimate(Units { weight: 0, y: 0, x: 0 })
   found = estimate(units) catch :overflow {
     expect powers.any(other => other.abs() > 1000)
@@ -96,26 +101,26 @@ test "other units give the same estimate, unless they take it to the limits of a
   records = whole_numbers(edit rng)
   units = Units { weight: any_power(edit rng), y: any_power(edit rng), x: any_power(edit rng) }
   Units { weight, y, x } = units
-  compare(
+  check_units(
     units,
     weight + y,
     [weight, y, weight + y],
     given => group_in(records, given, method).total(record => record.y),
   )
-  compare(
+  check_units(
     units,
     y,
     [weight, y, weight + y],
     given => group_in(records, given, method).mean(record => record.y),
   )
-  compare(
+  check_units(
     units,
     y - x,
     [weight, y, x, weight + y, weight + x, y - x],
     given => group_in(records, given, method).ratio(record => record.y, record => record.x),
   )
   for percent in [5.1, 50.1, 95.1] {
-    compare(
+    check_units(
       units,
       y,
       [weight, y],
@@ -140,7 +145,7 @@ test "a ratio whose totals only just fit in a float is right, or else refused" (
 
   y = largest_power(records.sum(record => record.weight * record.y)) - each(0, 1, 30)
   x = largest_power(records.sum(record => record.weight * record.x)) - each(0, 1, 30)
-  compare(
+  check_units(
     Units { weight: 0, y, x },
     y - x,
     [y, x],

@@ -1,4 +1,4 @@
-// Compares the package with the textbook's formulas, written the slow way. The jackknife here
+// Checks the package against the textbook's formulas, written the slow way. The jackknife here
 // really does reweight every record and estimate again.
 
 import math { pi }
@@ -167,7 +167,7 @@ fn Model.sample(self) -> Sample<Record> {
   )
 }
 
-fn Model.compare_sizes(self, effective_size: F64?, found: Estimate) {
+fn Model.check_sizes(self, effective_size: F64?, found: Estimate) {
   expect found.degrees_of_freedom == @cluster_count() - @strata().size
   expect found.sample_size == @members().size
   match effective_size {
@@ -222,9 +222,9 @@ fn Model.freedom_by_weight(self, question: Question) -> i128? {
 fn is_above(error: F64, limit: F64) -> Bool { error - limit > 1e-12 * limit }
 
 // Applies the README's table of concerns. It reads the package's own numbers, once they've been
-// compared, so that a number on a threshold can't round one way there and the other way here.
+// checked, so that a number on a threshold can't round one way there and the other way here.
 // `varies` and `is_tied` are about the estimate without counts.
-fn Model.compare_grade(
+fn Model.check_grade(
   self,
   found: Estimate,
   question: Question,
@@ -277,22 +277,22 @@ fn Model.compare_grade(
     }
 }
 
-// Compares every field of a total, a mean or a ratio.
-fn Model.compare(self, question: Question, critical: F64, found: Estimate) {
+// Checks every field of a total, a mean or a ratio.
+fn Model.check_estimate(self, question: Question, critical: F64, found: Estimate) {
   value = @value(question)
   error = @standard_error(question)
   expect found.value.is_near(value, 1e-9)
   expect found.standard_error.is_near(error, 1e-9)
   expect found.low.is_near(value - critical * error, 1e-9 * (1.0 + error))
   expect found.high.is_near(value + critical * error, 1e-9 * (1.0 + error))
-  @compare_sizes(@effective_size(question), found)
+  @check_sizes(@effective_size(question), found)
 
   values = @values()
   varies = @without_counts().standard_error(question) >= 1e-9
   is_beyond = question is :mean
     and error >= 1e-9
     and (found.low < values[0] or found.high > values[values.size - 1])
-  @compare_grade(found, question, varies, false, is_beyond)
+  @check_grade(found, question, varies, false, is_beyond)
 }
 
 // Student's t for 1 to 12 degrees of freedom, from mpmath.
@@ -317,7 +317,7 @@ fn Model.levels(self) -> List<(F64, F64)> {
 // Whether one share is more than another, and not just by rounding.
 fn exceeds(share: F64, other: F64) -> Bool { share > other + 1e-12 }
 
-fn Model.compare_percentile(self, share: F64, critical: F64, found: Estimate) {
+fn Model.check_percentile(self, share: F64, critical: F64, found: Estimate) {
   value = @quantile(share)
   lower_margin = critical * @standard_error(:share_below(value))
   upper_margin = critical * @standard_error(:share_above(value))
@@ -327,7 +327,7 @@ fn Model.compare_percentile(self, share: F64, critical: F64, found: Estimate) {
   expect found.standard_error.is_near((found.high - found.low) / (2.0 * critical), 1e-9)
 
   shares = [Question.share_below(value), :share_above(value)]
-  @compare_sizes(shares.filter_map(question => @effective_size(question)).min(), found)
+  @check_sizes(shares.filter_map(question => @effective_size(question)).min(), found)
 
   values = @values()
   (smallest, largest) = (values[0], values[values.size - 1])
@@ -345,7 +345,7 @@ fn Model.compare_percentile(self, share: F64, critical: F64, found: Estimate) {
   below = critical * @without_counts().standard_error(:share_below(value))
   above = critical * @without_counts().standard_error(:share_above(value))
   is_tied = @quantile(share - below) == @quantile(share + above)
-  @compare_grade(
+  @check_grade(
     found,
     :share_below(value),
     max(below, above) >= 1e-9,
@@ -370,7 +370,7 @@ fn Model.cancels_without(self, dropped: Record, shift: Int) -> Bool {
 
 // Both parts are given to the package times `unit`. That leaves the ratio as it was, but tenths
 // don't cancel exactly as floats.
-fn Model.compare_ratio(self, group: Sample<Record>, shift: Int, unit: F64) {
+fn Model.check_ratio(self, group: Sample<Record>, shift: Int, unit: F64) {
   // A record of 0 over 0 isn't a member.
   model = Model {
     ..self,
@@ -398,7 +398,7 @@ fn Model.compare_ratio(self, group: Sample<Record>, shift: Int, unit: F64) {
             and @cancels_without(record, shift)
         )
     } else {
-      model.compare(:ratio(shift), critical, ratio_of(group, shift, unit, confidence))
+      model.check_estimate(:ratio(shift), critical, ratio_of(group, shift, unit, confidence))
     }
   }
 }
@@ -407,7 +407,7 @@ fn ratio_of(group: Sample<Record>, shift: Int, unit: F64, confidence: F64) -> Es
   group.ratio(record => unit * F64(record.y), record => unit * F64(record.x + shift), confidence)
 }
 
-fn Model.compare_everything(self) {
+fn Model.check_everything(self) {
   if @single_cluster == :refuse and @strata().any(stratum => @clusters_in(stratum).size == 1) {
     expect @sample() fails :single_cluster(_)
     return
@@ -420,12 +420,12 @@ fn Model.compare_everything(self) {
 
   group = @sample().subgroup(record => record.is_member)
   for (confidence, critical) in @levels() {
-    @compare(:total, critical, group.total(record => F64(record.y), confidence))
+    @check_estimate(:total, critical, group.total(record => F64(record.y), confidence))
   }
 
   // A shift of 1 keeps each denominator above 0. The others bring in 0, and then both signs.
   for shift in [1, 0, -1] {
-    for unit in [1.0, 0.1] { @compare_ratio(group, shift, unit) }
+    for unit in [1.0, 0.1] { @check_ratio(group, shift, unit) }
   }
 
   match @member_clusters() {
@@ -435,10 +435,10 @@ fn Model.compare_everything(self) {
     }
     else => {
       for (confidence, critical) in @levels() {
-        @compare(:mean, critical, group.mean(record => F64(record.y), confidence))
+        @check_estimate(:mean, critical, group.mean(record => F64(record.y), confidence))
         for percent in [10.0, 50.0, 75.0, 95.0] {
           found = group.percentile(record => F64(record.y), percent, confidence)
-          @compare_percentile(percent / 100.0, critical, found)
+          @check_percentile(percent / 100.0, critical, found)
         }
       }
     }
@@ -446,8 +446,8 @@ fn Model.compare_everything(self) {
 }
 
 test "small and odd samples agree with the model" (model: Model) {
-  model.without_counts().compare_everything()
-  if not model.unsampled.is_empty() { model.compare_everything() }
+  model.without_counts().check_everything()
+  if not model.unsampled.is_empty() { model.check_everything() }
 }
 
 test "fuller samples agree with the model" {
@@ -462,7 +462,7 @@ test "fuller samples agree with the model" {
   })
 
   plain = Model { records, single_cluster: each(SingleCluster.all), method: each(Method.all) }
-  for model in plain.and_with_counts(edit rng) { model.compare_everything() }
+  for model in plain.and_with_counts(edit rng) { model.check_everything() }
 }
 
 // Ties make a percentile's two margins differ, and the rare values put its limits near the ends.
@@ -478,7 +478,7 @@ test "samples of a few whole numbers, such as ages, agree with the model" {
   })
 
   plain = Model { records, single_cluster: :center, method: each(Method.all) }
-  for model in plain.and_with_counts(edit rng) { model.compare_everything() }
+  for model in plain.and_with_counts(edit rng) { model.check_everything() }
 }
 
 // These fall on both sides of each limit in the README's table of concerns.
@@ -495,7 +495,7 @@ test "samples that come close to being reliable agree with the model" (seed: u64
   })
 
   plain = Model { records, single_cluster: :average, method }
-  for model in plain.and_with_counts(edit rng) { model.compare_everything() }
+  for model in plain.and_with_counts(edit rng) { model.check_everything() }
 }
 
 // The two sides of a comparison. Their records have the same strata, clusters and weights.

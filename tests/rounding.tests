@@ -163,9 +163,9 @@ test "a difference has an error bar just when the clusters' effects differ" (
   var rng = random.new(seed), records = clusters_alike(each(1, -1), edit rng)
 
   // Each side gets an error of its own, and its numerators may cancel too.
-  spread = Int(10).pow(rng.below(7))
+  largest_change = Int(10).pow(rng.below(7))
   for at in 0..records.size / 4 {
-    change = rng.between(-spread, spread)
+    change = rng.between(-largest_change, largest_change)
     records[4 * at + 1].y += change
     records[4 * at + 3].y -= change
   }
@@ -177,7 +177,8 @@ test "a difference has an error bar just when the clusters' effects differ" (
 
   compared = records.filter(record => records.count(other => other.stratum == record.stratum) > 2)
   odd = compared[rng.below(compared.size)]
-  unlike = against_itself(sample, 0.0, record => if record == odd { F64(spread) } else { 0.0 })
+  unlike =
+    against_itself(sample, 0.0, record => if record == odd { F64(largest_change) } else { 0.0 })
   expect unlike.standard_error > 0.0 and unlike.p_value is not none
 }
 
