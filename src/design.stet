@@ -1,7 +1,7 @@
 // Which clusters were sampled, and from which strata.
 
 import ./problem { Problem }
-import ./sums { sum_of }
+import ./sums { norm, sum_of }
 
 // A cluster's label only has to be unique in its stratum, since many surveys number the clusters
 // of each stratum from 1.
@@ -216,8 +216,25 @@ pub fn Design.unsampled_share_at(self, cluster: Int) -> F64 {
 
 fn Design.sampled_in(self, stratum: Int) -> Size { @strata.value_at(stratum).size }
 
-pub fn Counts.corrected(self, cluster: Int, deviation: F64) -> F64 {
-  @corrections[cluster].factor * deviation
+// Takes each cluster's deviation, and returns what's left of it in a corrected error.
+pub fn Counts.correct(self, deviations: [F64]) -> List<F64> {
+  require deviations.size == @corrections.size
+
+  var corrected = copy deviations
+  for cluster, edit deviation in corrected { deviation *= @corrections[cluster].factor }
+  corrected
+}
+
+// Takes each cluster's deviation, and returns the norm of those that contribute.
+pub fn Counts.norm_of_contributing(self, deviations: [F64]) -> F64 {
+  require deviations.size == @corrections.size
+
+  var contributing = copy deviations
+  for cluster, edit deviation in contributing {
+    if not @is_contributing(cluster) { deviation = 0.0 }
+  }
+
+  norm(contributing)
 }
 
 // A cluster contributes to a corrected error unless its stratum was sampled whole. Even then it

@@ -32,7 +32,7 @@ pub fn Effects.measure(self, design: Design) -> Errors {
   claim is_magnitude(result.corrected) and result.are_only_narrowed_by_counts(design)
 
   are_contributing_flat = design.counts is some(counts)
-    and variance.norm_of_contributing(counts, @by_cluster) <= @rounding_in_contributing
+    and counts.norm_of_contributing(@by_cluster) <= @rounding_in_contributing
   variance.errors(design, @by_cluster, are_contributing_flat)
 }
 

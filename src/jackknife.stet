@@ -65,7 +65,7 @@ pub fn effects_on_ratio(design: Design, observations: [Observation], ratio: Rati
     variance.jackknife_deviations(design, replicates.rounding_in_changes(design, observations))
   in_all = norm(in_deviations)
   in_contributing = if design.counts is some(counts) {
-    variance.norm_of_contributing(counts, in_deviations)
+    counts.norm_of_contributing(in_deviations)
   } else {
     in_all
   }

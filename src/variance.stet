@@ -1,7 +1,7 @@
 // Measures the variation between the clusters of each stratum. Every list here has one item for
 // each cluster of the design, by its number.
 
-import ./design { Counts, Design }
+import ./design { Design }
 import ./sums { Sum, is_magnitude, norm, sum_of }
 
 // How a standard error is worked out. For a total, the two give the same answer.
@@ -102,19 +102,10 @@ pub fn errors(design: Design, by_cluster: [F64], are_contributing_flat: Bool) ->
   uncorrected = uncorrected_error(design, by_cluster)
   counts = design.counts else return Errors { corrected: uncorrected, uncorrected }
   if are_contributing_flat { return Errors { corrected: 0.0, uncorrected } }
-  corrected = norm(List.filled_by(by_cluster.size, at => counts.corrected(at, by_cluster[at])))
+  corrected = norm(counts.correct(by_cluster))
 
   // Only rounding could make it larger, but that would be enough to lower a grade.
   Errors { corrected: min(corrected, uncorrected), uncorrected }
-}
-
-// Returns the norm of the deviations that contribute to a corrected error.
-pub fn norm_of_contributing(counts: Counts, by_cluster: [F64]) -> F64 {
-  norm(List.filled_by(by_cluster.size, at => if counts.is_contributing(at) {
-    by_cluster[at]
-  } else {
-    0.0
-  }))
 }
 
 fn uncorrected_error(design: Design, by_cluster: [F64]) -> F64 {
